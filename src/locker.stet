@@ -1,0 +1,142 @@
+// One locker: its doors, which of them will be free later, and which parcel gets which.
+import ./door { Door, Stay }
+import ./ids { DoorNumber, ParcelId }
+import ./parcel { Parcel }
+import ./pickups { Pickups }
+import ./room { Room }
+import ./sizes { DoorKind, Need }
+
+pub type Locker { pub readonly doors: List<Door>, pickups: Pickups }
+
+pub type Placement =
+  | door(DoorNumber)
+  | after_take_out(DoorNumber)  // That door will do, once its expired parcel is out.
+  | no_room
+
+pub fn Locker.new(take doors: List<Door>, now: Moment) -> Locker {
+  Locker { doors, pickups: Pickups.new(now) }
+}
+
+pub fn Locker.door_of(self, parcel: ParcelId) -> read Door { @doors[@index_of(parcel)] }
+
+fn Locker.index_of(self, parcel: ParcelId) -> Size {
+  @doors.find_where(door => door.holds(parcel)) else panic("the parcel has a door in this locker")
+}
+
+pub fn Locker.set_stay(edit self, parcel: ParcelId, stay: Stay, now: Moment) {
+  @doors[@index_of(parcel)].set_stay(stay)
+  @recount(now)
+}
+
+pub fn Locker.vacate(edit self, parcel: ParcelId, now: Moment) {
+  @doors[@index_of(parcel)].vacate()
+  @recount(now)
+}
+
+pub fn Locker.pick_up(edit self, parcel: ParcelId, now: Moment) {
+  if @door_of(parcel).awaits_pickup() { @pickups.record(now) }
+  @vacate(parcel, now)
+}
+
+pub fn Locker.set_broken(edit self, index: Size, is_broken: Bool, now: Moment) {
+  @doors[index].set_broken(is_broken)
+  @recount(now)
+}
+
+fn Locker.recount(edit self, now: Moment) {
+  @pickups.set_waiting(@doors.count(door => door.awaits_pickup()), now)
+}
+
+// The doors that a courier can expect to fill at `arrival`: the free ones, those with an expired
+// parcel to take out, and the likely number of pickups of each kind, rounded down.
+pub fn Locker.forecast(self, now: Moment, arrival: Moment) -> List<DoorKind> {
+  var expected = List<DoorKind>(), uncertain = Map<DoorKind, Int>()
+  for door in @doors {
+    if door.is_free() or door.awaits_take_out() or door.runs_out_by(arrival) {
+      expected.push(door.kind)
+    } else if door.awaits_pickup() {
+      uncertain.increment(door.kind)
+    }
+  }
+
+  chance = @pickups.chance(now, arrival)
+  for kind, count in uncertain {
+    likely = (F64(count) * chance).floor().to_int(0, count) else panic("a chance is from 0 to 1")
+    expected.grow_by(likely, kind)
+  }
+
+  expected
+}
+
+// Reserves doors for a courier's parcels. If they don't all fit, earlier ones come first. Where
+// there's a choice of doors, it leaves those that the `later` parcels, still to come, will need.
+pub fn Locker.assign(edit self, parcels: [Parcel], later: [Need]) -> List<Placement> {
+  planned = plan(@doors, parcels.map(parcel => parcel.need) + later)
+  var placements = List<Placement>()
+  for at, parcel in parcels {
+    placements.push(if planned[at] is some(index) { @place(parcel, index) } else { :no_room })
+  }
+
+  placements
+}
+
+fn Locker.place(edit self, parcel: Parcel, index: Size) -> Placement {
+  proved require index < @doors.size and @doors[index].kind.suits(parcel.need)
+
+  edit door = @doors[index]
+  if not door.is_free() { return :after_take_out(door.number) }
+  door.reserve(parcel.id, parcel.need)
+  :door(door.number)
+}
+
+// Chooses a different door for each need that there's room for. Giving each the smallest door left
+// always works out, provided that those who need low doors choose first.
+fn plan(doors: [Door], needs: [Need]) -> List<Size?> {
+  claim is_suitable(result, doors, needs)
+
+  var open = doors.map(door => door.is_free() or door.awaits_take_out())
+  var room = Room.new(doors.filter_map(door => {
+    if door.is_free() or door.awaits_take_out() { some(door.kind) } else { none }
+  }))
+
+  admitted = needs.map(need => room.admit(need))
+  var planned = List<Size?>.filled(needs.size, none)
+  for wants_low in [true, false] {
+    invariant is_suitable(planned, doors, needs)
+
+    for at, need in needs {
+      invariant is_suitable(planned, doors, needs)
+
+      if not admitted[at] or need.wants_low != wants_low { continue }
+      index = best_door(doors, open, need) else panic("Room keeps a door for each need it admits")
+      open[index] = false
+      planned[at] = index
+    }
+  }
+
+  planned
+}
+
+spec fn is_suitable(planned: [Size?], doors: [Door], needs: [Need]) -> Bool {
+  planned.size == needs.size and every at, choice in planned {
+    if choice is some(index) { index < doors.size and doors[index].kind.suits(needs[at]) }
+  }
+}
+
+fn best_door(doors: [Door], open: [Bool], need: Need) -> Size? {
+  claim if result is some(index) { index < doors.size and doors[index].kind.suits(need) }
+
+  var best: Size? = none
+  for index, door in doors {
+    if not open[index] or not door.kind.suits(need) { continue }
+    if best is some(other) and preference(doors[other]) <= preference(door) { continue }
+    best = index
+  }
+
+  best
+}
+
+// Lower is better: small before large, then high before low, then free before expired.
+fn preference(door: Door) -> (Int, Bool, Bool) {
+  (Int(door.kind.size), door.kind.height is :low, not door.is_free())
+}

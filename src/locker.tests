@@ -1,0 +1,75 @@
+import ./ids { LockerId }
+import ./matching { FewDoors, FewNeeds }
+
+const morning = Moment.epoch() + 7h  // It's 8:00 in Poland.
+const small_high = DoorKind { size: :small, height: :high }
+const small_low = DoorKind { size: :small, height: :low }
+const large_high = DoorKind { size: :large, height: :high }
+const small = Need { size: :small }
+
+// Its doors are numbered from 0.
+fn locker_of(kinds: [DoorKind]) -> Locker {
+  Locker.new(List.filled_by(kinds.size, index => Door.new(index, kinds[index])), morning)
+}
+
+fn parcels_of(needs: [Need], prefix: Str = "P") -> List<Parcel> {
+  List.filled_by(
+    needs.size,
+    at => Parcel.new(ParcelId("{prefix}{at}"), needs[at], LockerId("A"), at),
+  )
+}
+
+fn filled(count: Size, stay: Stay) -> Locker {
+  var locker = locker_of(List.filled(count, small_high))
+  parcels = parcels_of(List.filled(count, small), "OLD")
+  _ = locker.assign(parcels, [])
+  for parcel in parcels { locker.set_stay(parcel.id, stay, morning) }
+  locker
+}
+
+test "a parcel gets a door if any arrangement has one for it and those before it" (
+  kinds: FewDoors,
+  needs: FewNeeds,
+  later: FewNeeds,
+) {
+  var locker = locker_of(kinds)
+  placed = locker.assign(parcels_of(needs), later).map(placement => placement is :door(_))
+  expect placed == matching.first_come_first_served(needs, kinds)
+  expect locker.doors.count(door => not door.is_free()) == placed.count(is_placed => is_placed)
+}
+
+test "the smallest door goes first, and a high one before a low one" {
+  var locker = locker_of([large_high, small_low, small_high])
+  expect locker.assign(parcels_of([small; 4]), []) == [:door(2), :door(1), :door(0), :no_room]
+}
+
+test "the last low door is left for someone who is known to need it" {
+  var locker = locker_of([small_low, large_high])
+  expect locker.assign(parcels_of([small]), [Need { size: :small, wants_low: true }]) == [:door(1)]
+}
+
+test "an expired parcel's door is only given out once it's empty" {
+  var locker = filled(1, :expired)
+  expect locker.assign(parcels_of([small]), []) == [:after_take_out(0)]
+  locker.vacate(ParcelId("OLD0"), morning)
+  expect locker.assign(parcels_of([small]), []) == [:door(0)]
+}
+
+test "a broken door is neither given out nor counted on" {
+  var locker = each(locker_of([small_high]), filled(1, :expired), filled(1, :until(morning + 1h)))
+  locker.set_broken(0, true, morning)
+  expect locker.forecast(morning, morning + 100h).is_empty()
+  expect locker.assign(parcels_of([small]), []) == [:no_room]
+}
+
+test "a full locker is expected to empty as time passes, and wholly when the stays end" {
+  locker = filled(20, :until(morning + 48h))
+  expect [0h, 4h, 8h, 48h].map(ahead => locker.forecast(morning, morning + ahead).size)
+    == [0, 4, 7, 20]
+}
+
+test "less is expected of a locker where nobody came yesterday" {
+  var locker = filled(20, :until(morning + 48h))
+  locker.pick_up(ParcelId("OLD0"), morning + 23h)
+  expect locker.forecast(morning + 24h, morning + 28h).size == 1 + 2
+}
