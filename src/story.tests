@@ -1,0 +1,87 @@
+// A short way to tell a depot what happens, and to read what it says.
+import json
+import ./depot { Depot }
+import ./events { Event }
+import ./ids { LockerId, ParcelId, VanId }
+import ./notices { Notice }
+import ./sizes { SizeClass }
+
+pub const start = Moment.from_seconds(1_799_391_600)  // 2027-01-08 at 8:00 in Poland.
+
+pub type Story { pub depot: Depot, pub now: Moment = start }
+
+// Begins with these events, and ignores their notices.
+pub fn Story.new(setup: [Event]) -> Story {
+  var story = Story { depot: Depot.new() }
+  for event in setup { _ = story.tell(event) }
+  story
+}
+
+// Returns the notices that follow, in brief.
+pub fn Story.tell(edit self, event: Event) -> Text {
+  @depot.advance(@now)
+  @depot.handle(event)
+  in_brief(@depot.take_notices())
+}
+
+pub fn Story.wait(edit self, time: Duration) -> Text {
+  @now += time
+  @depot.advance(@now)
+  in_brief(@depot.take_notices())
+}
+
+// Gives each notice's type and its values, as in "delayed P1 A van_full; delayed P2 A van_full".
+fn in_brief(notices: [Notice]) -> Text {
+  notices.map(notice => values(json.parse(json.encode(notice.news.value)).root())).join("; ")
+}
+
+fn values(node: json.Node) -> Text fails json.Error {
+  text = node.json()
+  var parts = List<Text>()
+  if text.starts_with("[") {
+    for item in node.items() { parts.push(values(item)) }
+    "[{parts.join(" ")}]"
+  } else if text.starts_with("\{") {
+    for member in node.entries() { parts.push(values(member.value)) }
+    parts.join(" ")
+  } else {
+    text.replace("\"", "").replace("2027-01-", "").replace(":00.000Z", "Z")
+  }
+}
+
+// A kind is S, M or L, and then _ if it's low.
+table size_of(letter: u8) -> SizeClass {
+  'S'  => :small
+  'M'  => :medium
+  else => :large
+}
+
+// The doors are numbered from 1.
+pub fn locker(name: Str, kinds: Str) -> Event {
+  var doors = List<events.NewDoor>()
+  for kind in kinds.words() {
+    doors.push(events.NewDoor {
+      door: doors.size + 1,
+      size: size_of(kind[0]),
+      height: if kind.ends_with("_") { :low } else { :high },
+    })
+  }
+
+  :locker_added(events.NewLocker { locker: LockerId(name), doors })
+}
+
+pub fn parcel(name: Str, to: Str, kind: Str = "S") -> Event {
+  :parcel_arrived(events.NewParcel {
+    parcel: ParcelId(name),
+    locker: LockerId(to),
+    size: size_of(kind[0]),
+    low_door: kind.ends_with("_"),
+  })
+}
+
+pub fn departs(van: Str, lockers: Str, liters: Int = 1000, minutes: Int = 30) -> Event {
+  stops = lockers.words().map(name => events.Stop { locker: LockerId(name), minutes })
+  :van_departing(events.Route { van: VanId(van), liters, stops })
+}
+
+pub fn returns(van: Str) -> Event { :van_returned(events.AboutVan { van: VanId(van) }) }
