@@ -19,7 +19,7 @@ pub type Depot {
   lines: Map<LockerId, List<ParcelId>> = Map(),
   // What each van that's out was loaded with.
   trips: Map<VanId, List<ParcelId>> = Map(),
-  now: Moment = Moment.epoch(),
+  pub readonly now: Moment = Moment.epoch(),
   parcel_count: Int = 0,
   notice_count: Int = 0,
   new_notices: List<Notice> = [],

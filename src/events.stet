@@ -41,3 +41,6 @@ pub table Refusal | message: Str {
   van_is_out      | "that van hasn't returned from its last trip"
   van_not_out     | "that van isn't on a trip"
 }
+
+// Each event is parsed by itself, so the parser's line number would only mislead.
+pub fn explain(error: json.Error) -> Text { "{error}".trim_prefix("line 1: ") }

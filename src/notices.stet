@@ -23,3 +23,9 @@ pub type Reason =
   | no_suitable_door  // The locker has no door that's large enough, or low enough.
   | van_full
   | brought_back
+
+pub fn as_lines(notices: [Notice]) -> Text {
+  var lines = ""
+  for notice in notices { lines.add("{json.encode(notice)}\n") }
+  lines
+}
