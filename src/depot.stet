@@ -1,24 +1,31 @@
 // All that the planner knows, and how each event changes it. It uses no ports: it's given events
 // and the time, and gives back notices.
 import format
+import sorted { SortedSet }
 import ./door { Door }
 import ./events { Event, Refusal }
 import ./ids { LockerId, ParcelId, VanId }
-import ./locker { Locker }
-import ./notices { News, Notice, Reason }
-import ./parcel { Parcel }
+import ./locker { Locker, Placement }
+import ./notices { AtDoor, News, Notice, Reason }
+import ./parcel { Parcel, Whereabouts }
 import ./room { Room }
 import ./sizes { DoorKind, Need }
 
-part loading
+part loading, delivery, deadlines
+
+// The operator's choices. A change applies to the waits that begin after it.
+pub data Policy { stay: Duration = 48h }
 
 pub type Depot {
+  pub policy: Policy = Policy {},
   lockers: Map<LockerId, Locker> = Map(),
   parcels: Map<ParcelId, Parcel> = Map(),
   // For each locker, the parcels that are yet to be put in it, in the order that they get room.
   lines: Map<LockerId, List<ParcelId>> = Map(),
   // What each van that's out was loaded with.
-  trips: Map<VanId, List<ParcelId>> = Map(),
+  trips: Map<VanId, Set<ParcelId>> = Map(),
+  // When to look at a parcel again. An alarm is never canceled, and does nothing if nothing's due.
+  alarms: SortedSet<(Moment, ParcelId)> = SortedSet.new(),
   pub readonly now: Moment = Moment.epoch(),
   parcel_count: Int = 0,
   notice_count: Int = 0,
@@ -27,15 +34,21 @@ pub type Depot {
 
 pub fn Depot.new() -> Depot { Depot {} }
 
-// Moves the clock to the time of the next event.
-pub fn Depot.advance(edit self, now: Moment) { @now = now }
-
+// The event happens at the time that was last passed to `advance`.
 pub fn Depot.handle(edit self, event: Event) {
   match event {
     :locker_added(new) => @add_locker(new)
     :parcel_arrived(new) => @add_parcel(new)
     :van_departing(route) => @load(route)
+    :van_arrived(visit) => @arrive(visit.van, visit.locker)
+    :deposited(about) => @deposit(about.parcel)
+    :not_deposited(about) => @release_door(about.parcel)
+    :taken_out(removal) => @take_out(removal.van, removal.parcel)
     :van_returned(about) => @unload(about.van)
+    :picked_up(about) => @pick_up(about.parcel)
+    :door_broken(about) => @set_broken(about, true)
+    :door_repaired(about) => @set_broken(about, false)
+    :time_passed => {}
   }
 }
 
@@ -59,6 +72,19 @@ fn Depot.add_parcel(edit self, new: events.NewParcel) {
   @parcel_count += 1
   @parcels[new.parcel] = Parcel.new(new.parcel, need, new.locker, @parcel_count)
   @lines[new.locker].push(new.parcel)
+}
+
+fn Depot.find(self, id: ParcelId) -> read Parcel {
+  @parcels.get(id) else fail Refusal.unknown_parcel
+}
+
+fn Depot.leave_line(edit self, id: ParcelId, locker: LockerId) {
+  @lines[locker].retain(other => other != id)
+}
+
+fn Depot.forget(edit self, id: ParcelId) {
+  @leave_line(id, @parcels[id].destination)
+  @parcels.swap_remove(id)
 }
 
 fn Depot.tell(edit self, take news: News) {

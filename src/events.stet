@@ -7,7 +7,15 @@ pub type Event =
   | locker_added(NewLocker)
   | parcel_arrived(NewParcel)
   | van_departing(Route)
+  | van_arrived(Visit)
+  | deposited(AboutParcel)
+  | not_deposited(AboutParcel)
+  | taken_out(Removal)
   | van_returned(AboutVan)
+  | picked_up(AboutParcel)
+  | door_broken(AboutDoor)
+  | door_repaired(AboutDoor)
+  | time_passed
 
 pub Event is Json { tag = :member("type") }
 
@@ -31,7 +39,11 @@ pub type Liters = Int where it >= 0
 pub const horizon_days = 30
 pub type Minutes = Int where 0 <= it <= horizon_days * 24 * 60
 
+pub data Visit { van: VanId, locker: LockerId }
+pub data Removal { van: VanId, parcel: ParcelId }
 pub data AboutVan { van: VanId }
+pub data AboutParcel { parcel: ParcelId }
+pub data AboutDoor { locker: LockerId, door: DoorNumber }
 
 // Why an event can't be true of the depot as it stands. A refused event changes nothing.
 pub table Refusal | message: Str {
@@ -40,6 +52,11 @@ pub table Refusal | message: Str {
   parcel_exists   | "that parcel is already here"
   van_is_out      | "that van hasn't returned from its last trip"
   van_not_out     | "that van isn't on a trip"
+  unknown_parcel  | "there's no such parcel, or it has left"
+  unknown_door    | "that locker has no such door"
+  not_at_door     | "that parcel isn't waiting to be put behind a door"
+  not_in_locker   | "that parcel isn't in a locker"
+  not_expired     | "that parcel's stay hasn't expired"
 }
 
 // Each event is parsed by itself, so the parser's line number would only mislead.

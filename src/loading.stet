@@ -37,8 +37,8 @@ fn Depot.load(edit self, route: events.Route) {
     stops.push(notices.StopList { locker: stop.locker, parcels })
   }
 
-  @trips[route.van] = cargo.keys()
-  liters = @trips[route.van].sum(id => @parcels[id].need.size.liters)
+  @trips[route.van] = cargo
+  liters = cargo.keys().sum(id => @parcels[id].need.size.liters)
   @tell(:loading_list(notices.LoadingList { van: route.van, liters, stops }))
 
   for outlook in outlooks {
@@ -78,10 +78,13 @@ fn Depot.why_no_room(self, id: ParcelId) -> Reason {
 fn Depot.unload(edit self, van: VanId) {
   cargo = @trips.swap_remove(van) else fail Refusal.van_not_out
   for id in cargo {
-    edit parcel = @parcels.get(id) else continue  // It has been picked up already.
-    if parcel.whereabouts == :on_van(van) {
-      parcel.whereabouts = :at_depot
-      @delay(id, :brought_back)
-    }
+    whereabouts = @parcels.get(id)?.whereabouts else continue  // It has been picked up already.
+    if whereabouts == :on_van(van) { @bring_back(id) }
+    if whereabouts == :at_door(van) { @delay(id, :deposit_unconfirmed) }
   }
+}
+
+fn Depot.bring_back(edit self, id: ParcelId) {
+  @parcels[id].whereabouts = :at_depot
+  @delay(id, :brought_back)
 }

@@ -1,28 +1,42 @@
 // What the planner tells the depot, the couriers and the recipients.
 import format
 import json { Json }
-import ./ids { LockerId, ParcelId, VanId }
+import ./ids { DoorNumber, LockerId, ParcelId, VanId }
 
 // Notices are numbered from 1, with no gaps.
 pub data Notice { number: Int, at: Moment, news: format.Flat<News> }
 
 pub Notice is Json
 
-pub type News = loading_list(LoadingList) | delayed(Delay)
+pub type News =
+  | loading_list(LoadingList)
+  | delayed(Delay)
+  | take_out(AtDoor)
+  | door_assigned(AtDoor)
+  | door_pending(AtDoor)
+  | ready(Ready)
+  | expired(AtLocker)
 
 pub News is Json { tag = :member("type") }
 
 pub data LoadingList { van: VanId, liters: Int, stops: List<StopList> }
 pub data StopList { locker: LockerId, parcels: List<ParcelId> }
 
+pub data AtDoor { van: VanId, parcel: ParcelId, locker: LockerId, door: DoorNumber }
+pub data Ready { parcel: ParcelId, locker: LockerId, door: DoorNumber, until: Moment }
+pub data AtLocker { parcel: ParcelId, locker: LockerId }
+
 pub data Delay { parcel: ParcelId, locker: LockerId, reason: Reason }
 
 pub type Reason =
-  | locker_full       // Every door that suits it is taken, or kept for a parcel that's ahead of it.
+  | locker_full       // Each door that suits it is taken, or kept for an earlier parcel.
   | doors_broken      // Every door that suits it is broken.
   | no_suitable_door  // The locker has no door that's large enough, or low enough.
   | van_full
+  | not_deposited  // The courier had a door for it, and didn't put it in.
   | brought_back
+  | deposit_unconfirmed  // The courier had a door for it, and hasn't said whether it's in.
+  | own_door_broken
 
 pub fn as_lines(notices: [Notice]) -> Text {
   var lines = ""

@@ -85,3 +85,17 @@ pub fn departs(van: Str, lockers: Str, liters: Int = 1000, minutes: Int = 30) ->
 }
 
 pub fn returns(van: Str) -> Event { :van_returned(events.AboutVan { van: VanId(van) }) }
+
+pub fn arrives(van: Str, at: Str) -> Event {
+  :van_arrived(events.Visit { van: VanId(van), locker: LockerId(at) })
+}
+
+pub fn takes_out(van: Str, name: Str) -> Event {
+  :taken_out(events.Removal { van: VanId(van), parcel: ParcelId(name) })
+}
+
+pub fn about(name: Str) -> events.AboutParcel { events.AboutParcel { parcel: ParcelId(name) } }
+
+pub fn door(of: Str, number: Int) -> events.AboutDoor {
+  events.AboutDoor { locker: LockerId(of), door: number }
+}

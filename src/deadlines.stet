@@ -1,0 +1,33 @@
+// What happens because time has passed.
+part of depot
+
+// Moves the clock. Whatever fell due on the way happens at its own time, so the outcome doesn't
+// depend on how often this is called.
+pub fn Depot.advance(edit self, now: Moment) {
+  while @has_alarm_by(now) {
+    (moment, id) = @alarms.pop_first() else panic("there's an alarm")
+    @now = moment
+    if @parcels.has(id) { @check_stay(id) }
+  }
+
+  @now = now
+}
+
+pub fn Depot.has_alarm_by(self, now: Moment) -> Bool {
+  @alarms.first() is some(alarm) and alarm.0 <= now
+}
+
+// Returns the time that it's set for.
+fn Depot.set_alarm(edit self, id: ParcelId, wait: Duration) -> Moment {
+  _ = @alarms.add((@now + wait, id))
+  @now + wait
+}
+
+fn Depot.check_stay(edit self, id: ParcelId) {
+  if @parcels[id].whereabouts is not :in_locker { return }
+  locker = @parcels[id].destination
+  if not @lockers[locker].door_of(id).runs_out_by(@now) { return }
+
+  @lockers[locker].set_stay(id, :expired, @now)
+  @tell(:expired(notices.AtLocker { parcel: id, locker }))
+}

@@ -1,0 +1,132 @@
+// What happens at a locker: couriers fill and clear its doors, and recipients empty them.
+part of depot
+
+// A courier may say this again at any time, to see their doors again or to try for more.
+fn Depot.arrive(edit self, van: VanId, locker: LockerId) {
+  if not @trips.has(van) { fail Refusal.van_not_out }
+  if not @lockers.has(locker) { fail Refusal.unknown_locker }
+
+  for door in @lockers[locker].doors.filter(each => each.awaits_take_out()) {
+    inside = door.occupant else panic("a door that awaits a take-out has a parcel")
+    @tell(:take_out(AtDoor { van, parcel: inside.parcel, locker, door: door.number }))
+  }
+
+  for parcel in @cargo_for(van, locker, :at_door(van)) {
+    door = @lockers[locker].door_of(parcel.id)
+    if door.is_broken {
+      @delay(parcel.id, :own_door_broken)
+    } else {
+      @tell(:door_assigned(AtDoor { van, parcel: parcel.id, locker, door: door.number }))
+    }
+  }
+
+  for (id, placement) in @give_doors(van, locker) {
+    match placement {
+      :door(_) => {}
+      :after_take_out(door) => @tell(:door_pending(AtDoor { van, parcel: id, locker, door }))
+      :no_room => @delay(id, @why_no_room(id))
+    }
+  }
+}
+
+// This trip's parcels that are bound for a locker and have got so far, in the order of its line.
+fn Depot.cargo_for(self, van: VanId, locker: LockerId, whereabouts: Whereabouts) -> List<Parcel> {
+  @lines[locker]
+    .filter(id => @parcels[id].whereabouts == whereabouts and @trips[van].has(id))
+    .map(id => copy @parcels[id])
+}
+
+// Tells the courier each door that it gives, and returns how every parcel fared.
+fn Depot.give_doors(edit self, van: VanId, locker: LockerId) -> List<(ParcelId, Placement)> {
+  aboard = @cargo_for(van, locker, :on_van(van))
+  placements = @lockers[locker].assign(aboard, @needs_after(van, locker))
+  var outcomes = List<(ParcelId, Placement)>()
+  for at, parcel in aboard {
+    if placements[at] is :door(door) {
+      @parcels[parcel.id].whereabouts = :at_door(van)
+      @tell(:door_assigned(AtDoor { van, parcel: parcel.id, locker, door }))
+    }
+
+    outcomes.push((parcel.id, placements[at]))
+  }
+
+  outcomes
+}
+
+// What a locker will be asked for after this van: by parcels on other vans, and then by the rest.
+fn Depot.needs_after(self, van: VanId, locker: LockerId) -> List<Need> {
+  var on_the_way = List<Need>(), at_depot = List<Need>()
+  for id in @lines[locker] {
+    parcel = @parcels[id]
+    if parcel.whereabouts is :on_van(other) and other != van { on_the_way.push(parcel.need) }
+    if parcel.whereabouts is :at_depot { at_depot.push(parcel.need) }
+  }
+
+  on_the_way + at_depot
+}
+
+fn Depot.deposit(edit self, id: ParcelId) {
+  if @find(id).whereabouts is not :at_door(_) { fail Refusal.not_at_door }
+
+  @parcels[id].whereabouts = :in_locker
+  @leave_line(id, @parcels[id].destination)
+  @start_stay(id)
+}
+
+fn Depot.start_stay(edit self, id: ParcelId) {
+  locker = @parcels[id].destination
+  until = @set_alarm(id, @policy.stay)
+  @lockers[locker].set_stay(id, :until(until), @now)
+  door = @lockers[locker].door_of(id)
+  if door.is_broken {
+    @delay(id, :own_door_broken)
+  } else {
+    @tell(:ready(notices.Ready { parcel: id, locker, door: door.number, until }))
+  }
+}
+
+// Only the courier knows that a reserved door is still empty, so no timeout releases one.
+fn Depot.release_door(edit self, id: ParcelId) {
+  :at_door(van) = copy @find(id).whereabouts else fail Refusal.not_at_door
+
+  @lockers[@parcels[id].destination].vacate(id, @now)
+  if @trips.get(van) is some(cargo) and cargo.has(id) {
+    @parcels[id].whereabouts = :on_van(van)
+    @delay(id, :not_deposited)
+  } else {
+    @bring_back(id)
+  }
+}
+
+// A locker's word is taken even if the stay has expired, or the deposit was never confirmed.
+fn Depot.pick_up(edit self, id: ParcelId) {
+  if @find(id).whereabouts is not :at_door(_) | :in_locker { fail Refusal.not_in_locker }
+
+  @lockers[@parcels[id].destination].pick_up(id, @now)
+  @forget(id)
+}
+
+fn Depot.take_out(edit self, van: VanId, id: ParcelId) {
+  if @find(id).whereabouts is not :in_locker { fail Refusal.not_in_locker }
+  locker = @parcels[id].destination
+  if @lockers[locker].door_of(id).stay() is not some(:expired) { fail Refusal.not_expired }
+
+  @lockers[locker].vacate(id, @now)
+  @forget(id)
+  if @trips.has(van) { _ = @give_doors(van, locker) }
+}
+
+// A locker may report the same state many times, and only a change counts.
+fn Depot.set_broken(edit self, about: events.AboutDoor, is_broken: Bool) {
+  edit locker = @lockers.get(about.locker) else fail Refusal.unknown_locker
+  index = locker.doors.find_where(door => door.number == about.door) else fail Refusal.unknown_door
+  if locker.doors[index].is_broken == is_broken { return }
+
+  locker.set_broken(index, is_broken, @now)
+  inside = copy locker.doors[index].occupant else return
+  if is_broken {
+    @delay(inside.parcel, :own_door_broken)
+  } else if inside.stay is :until(_) {
+    @start_stay(inside.parcel)
+  }
+}

@@ -1,0 +1,111 @@
+import ./story { Story, about, arrives, departs, door, locker, parcel, returns, takes_out }
+
+// Locker A has one door, and van V's courier has just been given it for P1.
+fn at_the_door() -> Story {
+  Story([locker("A", "S"), parcel("P1", "A"), departs("V", "A"), arrives("V", "A")])
+}
+
+fn in_the_locker() -> Story {
+  var day = at_the_door()
+  expect day.tell(:deposited(about("P1"))) == "ready P1 A 1 10T07:00Z"
+  expect day.tell(returns("V")) == ""
+  day
+}
+
+test "a courier gets a door for each parcel, and the same ones on asking again" {
+  var day = Story([
+    locker("A", "L S_ M"),
+    parcel("P1", "A"),
+    parcel("LOW", "A", "S_"),
+    parcel("BIG", "A", "L"),
+    departs("V", "A"),
+  ])
+  for _ in 0..2 {
+    expect day.tell(arrives("V", "A"))
+      == "door_assigned V P1 A 3; door_assigned V LOW A 2; door_assigned V BIG A 1"
+  }
+}
+
+test "if the only low door breaks on the way, a high one isn't used instead" {
+  var day = Story([
+    locker("A", "S_ L"),
+    parcel("LOW", "A", "S_"),
+    departs("V", "A"),
+    :door_broken(door("A", 1)),
+  ])
+  expect day.tell(arrives("V", "A")) == "delayed LOW A doors_broken"
+  expect day.tell(:door_repaired(door("A", 1))) == ""
+  expect day.tell(arrives("V", "A")) == "door_assigned V LOW A 1"
+}
+
+test "a pickup frees the door, even if the deposit was never confirmed" {
+  var day = each(at_the_door(), in_the_locker())
+  for event in [Event.picked_up(about("P1")), parcel("P2", "A"), departs("W", "A")] {
+    _ = day.tell(event)
+  }
+
+  expect day.tell(arrives("W", "A")) == "door_assigned W P2 A 1"
+}
+
+test "an expired parcel's door goes to the next parcel once the courier has emptied it" {
+  var day = in_the_locker()
+  expect day.wait(48h - 1m) == ""
+  expect day.tell(takes_out("V", "P1")) fails Refusal.not_expired
+  _ = day.tell(parcel("P2", "A"))
+  expect day.tell(departs("V", "A")) == "loading_list V 20 [A [P2]]"
+  expect day.wait(1m) == "expired P1 A"
+  expect day.tell(arrives("V", "A")) == "take_out V P1 A 1; door_pending V P2 A 1"
+  expect day.tell(takes_out("V", "P1")) == "door_assigned V P2 A 1"
+}
+
+test "a stay doesn't run out behind a broken door, and starts again at the repair" {
+  var day = in_the_locker()
+  expect day.tell(:door_broken(door("A", 1))) == "delayed P1 A own_door_broken"
+  expect day.tell(:door_broken(door("A", 1))) == ""
+  (broken_for, until) = each((24h, "11T07:00Z"), (72h, "13T07:00Z"))
+  expect day.wait(broken_for) == ""
+  expect day.tell(:door_repaired(door("A", 1))) == "ready P1 A 1 {until}"
+  expect day.wait(48h - 1m) == ""
+  expect day.wait(1m) == "expired P1 A"
+}
+
+test "nobody is called to a door that broke as their parcel went in" {
+  var day = at_the_door()
+  for event in [Event.door_broken(door("A", 1)), arrives("V", "A"), :deposited(about("P1"))] {
+    expect day.tell(event) == "delayed P1 A own_door_broken"
+  }
+}
+
+test "a courier whose door won't open gives it up, and gets another" {
+  var day = Story([
+    locker("A", "S M"),
+    parcel("P1", "A"),
+    departs("V", "A"),
+    arrives("V", "A"),
+    :door_broken(door("A", 1)),
+  ])
+  expect day.tell(:not_deposited(about("P1"))) == "delayed P1 A not_deposited"
+  expect day.tell(arrives("V", "A")) == "door_assigned V P1 A 2"
+}
+
+test "a door that may have a parcel behind it is held until the courier says" {
+  var day = at_the_door()
+  expect day.tell(returns("V")) == "delayed P1 A deposit_unconfirmed"
+  _ = day.tell(parcel("P2", "A"))
+  expect day.tell(departs("V", "A")) == "loading_list V 0 [A []]; delayed P2 A locker_full"
+  expect day.tell(:not_deposited(about("P1"))) == "delayed P1 A brought_back"
+  expect day.tell(departs("W", "A")) == "loading_list W 20 [A [P1]]; delayed P2 A locker_full"
+}
+
+test "reports that can't be true of a locker are refused" {
+  var day = Story([locker("A", "S"), departs("V", "A"), parcel("P1", "A")])
+  expect day.tell(arrives("W", "A")) fails Refusal.van_not_out
+  expect day.tell(arrives("V", "B")) fails Refusal.unknown_locker
+  expect day.tell(:deposited(about("P1"))) fails Refusal.not_at_door
+  expect day.tell(:not_deposited(about("P1"))) fails Refusal.not_at_door
+  expect day.tell(:picked_up(about("P1"))) fails Refusal.not_in_locker
+  expect day.tell(:picked_up(about("P2"))) fails Refusal.unknown_parcel
+  expect day.tell(takes_out("V", "P1")) fails Refusal.not_in_locker
+  expect day.tell(:door_broken(door("A", 2))) fails Refusal.unknown_door
+  expect day.tell(:door_broken(door("B", 1))) fails Refusal.unknown_locker
+}
