@@ -7,7 +7,9 @@ pub fn Depot.advance(edit self, now: Moment) {
   while @has_alarm_by(now) {
     (moment, id) = @alarms.pop_first() else panic("there's an alarm")
     @now = moment
-    if @parcels.has(id) { @check_stay(id) }
+    if not @parcels.has(id) { continue }
+    @check_offer(id)
+    @check_stay(id)
   }
 
   @now = now
@@ -21,6 +23,10 @@ pub fn Depot.has_alarm_by(self, now: Moment) -> Bool {
 fn Depot.set_alarm(edit self, id: ParcelId, wait: Duration) -> Moment {
   _ = @alarms.add((@now + wait, id))
   @now + wait
+}
+
+fn Depot.check_offer(edit self, id: ParcelId) {
+  if @parcels[id].offer is some(offer) and offer.deadline <= @now { @drop_offer(id, :no_answer) }
 }
 
 fn Depot.check_stay(edit self, id: ParcelId) {

@@ -6,15 +6,13 @@ import ./door { Door }
 import ./events { Event, Refusal }
 import ./ids { LockerId, ParcelId, VanId }
 import ./locker { Locker, Placement }
-import ./notices { AtDoor, News, Notice, Reason }
-import ./parcel { Parcel, Whereabouts }
+import ./notices { AtDoor, News, Notice, Outcome, Reason }
+import ./parcel { Offer, Parcel, Whereabouts }
+import ./policy { Policy }
 import ./room { Room }
 import ./sizes { DoorKind, Need }
 
-part loading, delivery, deadlines
-
-// The operator's choices. A change applies to the waits that begin after it.
-pub data Policy { stay: Duration = 48h }
+part loading, offers, delivery, deadlines
 
 pub type Depot {
   pub policy: Policy = Policy {},
@@ -39,6 +37,7 @@ pub fn Depot.handle(edit self, event: Event) {
   match event {
     :locker_added(new) => @add_locker(new)
     :parcel_arrived(new) => @add_parcel(new)
+    :answered(answer) => @take_answer(answer)
     :van_departing(route) => @load(route)
     :van_arrived(visit) => @arrive(visit.van, visit.locker)
     :deposited(about) => @deposit(about.parcel)
@@ -60,7 +59,7 @@ fn Depot.add_locker(edit self, new: events.NewLocker) {
 
   doors =
     new.doors.map(each => Door.new(each.door, DoorKind { size: each.size, height: each.height }))
-  @lockers[new.locker] = Locker.new(doors, @now)
+  @lockers[new.locker] = Locker.new(new.position, doors, @now)
   @lines[new.locker] = []
 }
 
@@ -72,6 +71,7 @@ fn Depot.add_parcel(edit self, new: events.NewParcel) {
   @parcel_count += 1
   @parcels[new.parcel] = Parcel.new(new.parcel, need, new.locker, @parcel_count)
   @lines[new.locker].push(new.parcel)
+  @offer_if_crowded_out(new.parcel)
 }
 
 fn Depot.find(self, id: ParcelId) -> read Parcel {

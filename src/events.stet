@@ -1,11 +1,13 @@
 // What the depot, the lockers, the couriers and the recipients tell the planner.
 import json { Json }
 import ./ids { DoorNumber, LockerId, ParcelId, VanId }
+import ./position { Position }
 import ./sizes { Height, SizeClass }
 
 pub type Event =
   | locker_added(NewLocker)
   | parcel_arrived(NewParcel)
+  | answered(Answer)
   | van_departing(Route)
   | van_arrived(Visit)
   | deposited(AboutParcel)
@@ -19,13 +21,14 @@ pub type Event =
 
 pub Event is Json { tag = :member("type") }
 
-pub data NewLocker { locker: LockerId, doors: NewDoors }
+pub data NewLocker { locker: LockerId, position: Position, doors: NewDoors }
 pub data NewDoor { door: DoorNumber, size: SizeClass, height: Height }
 
 pub type NewDoors = List<NewDoor>
   where Set.of(it.map(each => each.door)).size == it.size, "can't list a door twice"
 
 pub data NewParcel { parcel: ParcelId, locker: LockerId, size: SizeClass, low_door: Bool = false }
+pub data Answer { parcel: ParcelId, offered: LockerId, accepts: Bool }
 
 pub data Route { van: VanId, liters: Liters, stops: Stops }
 pub data Stop { locker: LockerId, minutes: Minutes }  // The minutes count from the departure.
@@ -57,6 +60,7 @@ pub table Refusal | message: Str {
   not_at_door     | "that parcel isn't waiting to be put behind a door"
   not_in_locker   | "that parcel isn't in a locker"
   not_expired     | "that parcel's stay hasn't expired"
+  no_open_offer   | "that parcel has no open offer of that locker"
 }
 
 // Each event is parsed by itself, so the parser's line number would only mislead.

@@ -16,6 +16,7 @@ fn Depot.outlook(self, locker: LockerId, arrival: Moment) -> Outlook {
     parcel = @parcels[id]
     if parcel.whereabouts is not :at_depot { continue }
     has_room = outlook.room.admit(parcel.need)
+    if parcel.destination != locker { continue }  // It has only been offered this locker.
     if has_room { outlook.with_room.push(id) } else { outlook.without_room.push(id) }
   }
 
@@ -28,6 +29,7 @@ fn Depot.load(edit self, route: events.Route) {
   if @trips.has(route.van) { fail Refusal.van_is_out }
   if not route.stops.all(stop => @lockers.has(stop.locker)) { fail Refusal.unknown_locker }
 
+  @withdraw_needless_offers(route.stops)
   outlooks = route.stops.map(stop => @outlook(stop.locker, @arrival_at(stop)))
   cargo = @fill_van(outlooks.flat_map(outlook => outlook.with_room), route.liters)
   var stops = List<notices.StopList>()
@@ -41,12 +43,13 @@ fn Depot.load(edit self, route: events.Route) {
   liters = cargo.keys().sum(id => @parcels[id].need.size.liters)
   @tell(:loading_list(notices.LoadingList { van: route.van, liters, stops }))
 
-  for outlook in outlooks {
+  for at, outlook in outlooks {
     for id in outlook.with_room {
       if not cargo.has(id) { @delay(id, :van_full) }
     }
 
     for id in outlook.without_room { @delay(id, @why_no_room(id)) }
+    @offer_nearby(route.stops[at].locker, outlook.without_room)
   }
 }
 
@@ -87,4 +90,5 @@ fn Depot.unload(edit self, van: VanId) {
 fn Depot.bring_back(edit self, id: ParcelId) {
   @parcels[id].whereabouts = :at_depot
   @delay(id, :brought_back)
+  @offer_if_crowded_out(id)
 }

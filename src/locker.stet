@@ -3,18 +3,23 @@ import ./door { Door, Stay }
 import ./ids { DoorNumber, ParcelId }
 import ./parcel { Parcel }
 import ./pickups { Pickups }
+import ./position { Position }
 import ./room { Room }
 import ./sizes { DoorKind, Need }
 
-pub type Locker { pub readonly doors: List<Door>, pickups: Pickups }
+pub type Locker {
+  pub readonly position: Position,
+  pub readonly doors: List<Door>,
+  pickups: Pickups,
+}
 
 pub type Placement =
   | door(DoorNumber)
   | after_take_out(DoorNumber)  // That door will do, once its expired parcel is out.
   | no_room
 
-pub fn Locker.new(take doors: List<Door>, now: Moment) -> Locker {
-  Locker { doors, pickups: Pickups.new(now) }
+pub fn Locker.new(position: Position, take doors: List<Door>, now: Moment) -> Locker {
+  Locker { position, doors, pickups: Pickups.new(now) }
 }
 
 pub fn Locker.door_of(self, parcel: ParcelId) -> read Door { @doors[@index_of(parcel)] }

@@ -9,7 +9,8 @@ const small = Need { size: :small }
 
 // Its doors are numbered from 0.
 fn locker_of(kinds: [DoorKind]) -> Locker {
-  Locker.new(List.filled_by(kinds.size, index => Door.new(index, kinds[index])), morning)
+  doors = List.filled_by(kinds.size, index => Door.new(index, kinds[index]))
+  Locker.new(Position { lat: 52.0, lon: 21.0 }, doors, morning)
 }
 
 fn parcels_of(needs: [Need], prefix: Str = "P") -> List<Parcel> {

@@ -2,7 +2,7 @@
 import server/scenarios { CommandResult, run_command }
 
 const day = [
-  `{"at":"2027-01-08T05:00:00+01:00","type":"locker_added","locker":"A","doors":[{"door":1,"size":"small","height":"low"}]}`,
+  `{"at":"2027-01-08T05:00:00+01:00","type":"locker_added","locker":"A","position":{"lat":52.2,"lon":21},"doors":[{"door":1,"size":"small","height":"low"}]}`,
   `{"at":"2027-01-08T05:00:00+01:00","type":"parcel_arrived","parcel":"P1","locker":"A","size":"small","low_door":true}`,
   "",
   `{"at":"2027-01-08T06:00:00+01:00","type":"van_departing","van":"V","liters":500,"stops":[{"locker":"A","minutes":30}]}`,

@@ -11,6 +11,8 @@ pub Notice is Json
 pub type News =
   | loading_list(LoadingList)
   | delayed(Delay)
+  | offer(Question)
+  | offer_closed(ClosedOffer)
   | take_out(AtDoor)
   | door_assigned(AtDoor)
   | door_pending(AtDoor)
@@ -21,6 +23,18 @@ pub News is Json { tag = :member("type") }
 
 pub data LoadingList { van: VanId, liters: Int, stops: List<StopList> }
 pub data StopList { locker: LockerId, parcels: List<ParcelId> }
+
+pub data Question {
+  parcel: ParcelId,
+  locker: LockerId,
+  reason: Reason,
+  offered: LockerId,
+  meters: Int,
+  deadline: Moment,
+}
+
+pub data ClosedOffer { parcel: ParcelId, offered: LockerId, outcome: Outcome }
+pub type Outcome = accepted | declined | no_answer | withdrawn
 
 pub data AtDoor { van: VanId, parcel: ParcelId, locker: LockerId, door: DoorNumber }
 pub data Ready { parcel: ParcelId, locker: LockerId, door: DoorNumber, until: Moment }

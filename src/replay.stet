@@ -5,14 +5,16 @@ import json { Json }
 import ./depot { Depot }
 import ./events { Event }
 import ./notices
+import ./policy { Policy }
 
 data TimedEvent is Json { at: Moment, event: format.Flat<Event> }
 
 data BadLine { reason: Text }
 
 // Prints the notices, and reports each line that's refused. Returns whether all were accepted.
-pub fn run(file: Path?) -> Bool {
+pub fn run(file: Path?, policy: Policy) -> Bool {
   var planner = Depot.new(), line_number = 0, all_accepted = true
+  planner.policy = policy
   io.with_stdout(print => {
     io.reader_or_stdin(file).each_line(line => {
       line_number += 1

@@ -4,6 +4,7 @@ import ./depot { Depot }
 import ./events { Event }
 import ./ids { LockerId, ParcelId, VanId }
 import ./notices { Notice }
+import ./position { Position }
 import ./sizes { SizeClass }
 
 pub const start = Moment.from_seconds(1_799_391_600)  // 2027-01-08 at 8:00 in Poland.
@@ -56,8 +57,11 @@ table size_of(letter: u8) -> SizeClass {
   else => :large
 }
 
-// The doors are numbered from 1.
-pub fn locker(name: Str, kinds: Str) -> Event {
+// The doors are numbered from 1. Lockers stand along one road, 10 km apart unless `meters` says
+// where.
+pub fn locker(name: Str, kinds: Str, meters: Int? = none) -> Event {
+  north = meters else (Int(name[0] - 'A') * 10_000)
+  position = Position { lat: 52.0 + F64(north) / 111_195.0, lon: 21.0 }
   var doors = List<events.NewDoor>()
   for kind in kinds.words() {
     doors.push(events.NewDoor {
@@ -67,7 +71,7 @@ pub fn locker(name: Str, kinds: Str) -> Event {
     })
   }
 
-  :locker_added(events.NewLocker { locker: LockerId(name), doors })
+  :locker_added(events.NewLocker { locker: LockerId(name), position, doors })
 }
 
 pub fn parcel(name: Str, to: Str, kind: Str = "S") -> Event {

@@ -1,0 +1,76 @@
+// Asks recipients about a nearby locker, and acts on their answers. While an offer is open, the
+// parcel is in both lockers' lines, so the room that it was offered isn't promised to anyone else.
+part of depot
+
+fn Depot.offer_if_crowded_out(edit self, id: ParcelId) {
+  locker = @parcels[id].destination
+  if @outlook(locker, @now + @policy.look_ahead).without_room.has(id) {
+    @offer_nearby(locker, [id])
+  }
+}
+
+// Offers each of these recipients in turn the nearest locker that's expected to have room for them.
+fn Depot.offer_nearby(edit self, locker: LockerId, crowded_out: [ParcelId]) {
+  var unasked = crowded_out.filter(id => @parcels[id].may_be_asked())
+  if unasked.is_empty() { return }
+
+  for (meters, offered) in @nearby(locker) {
+    var room = @outlook(offered, @now + @policy.look_ahead).room
+    for id in replace(edit unasked, []) {
+      if room.admit(@parcels[id].need) { @ask(id, offered, meters) } else { unasked.push(id) }
+    }
+
+    if unasked.is_empty() { return }
+  }
+}
+
+// The other lockers within reach and their distances, nearest first.
+fn Depot.nearby(self, locker: LockerId) -> List<(Int, LockerId)> {
+  here = @lockers[locker].position
+  var found = List<(Int, LockerId)>()
+  for id, other in @lockers {
+    meters = here.meters_to(other.position)
+    if meters <= @policy.nearby and id != locker { found.push((meters, id)) }
+  }
+
+  found.sort_by(((meters, _)) => meters)
+  found
+}
+
+fn Depot.ask(edit self, id: ParcelId, offered: LockerId, meters: Int) {
+  deadline = @set_alarm(id, @policy.answer_time)
+  @parcels[id].ask(Offer { locker: offered, deadline })
+  @lines[offered].push(id)
+
+  (locker, reason) = (@parcels[id].destination, @why_no_room(id))
+  @tell(:offer(notices.Question { parcel: id, locker, reason, offered, meters, deadline }))
+}
+
+fn Depot.take_answer(edit self, answer: events.Answer) {
+  id = answer.parcel
+  former = @find(id).destination
+  if not @parcels[id].answer(answer.offered, answer.accepts, @now) { fail Refusal.no_open_offer }
+
+  @leave_line(id, if answer.accepts { former } else { answer.offered })
+  outcome: Outcome = if answer.accepts { :accepted } else { :declined }
+  @tell(:offer_closed(notices.ClosedOffer { parcel: id, offered: answer.offered, outcome }))
+}
+
+// Ends the parcel's offer, if it has one, and leaves it bound for the same locker as before.
+fn Depot.drop_offer(edit self, id: ParcelId, outcome: Outcome) {
+  offer = @parcels[id].close_offer() else return
+  @leave_line(id, offer.locker)
+  @tell(:offer_closed(notices.ClosedOffer { parcel: id, offered: offer.locker, outcome }))
+}
+
+// Withdraws the offers of parcels whose own locker has room after all. That frees the room that was
+// kept for them, which may make another offer needless.
+fn Depot.withdraw_needless_offers(edit self, stops: [events.Stop]) {
+  loop {
+    needless = stops
+      .flat_map(stop => @outlook(stop.locker, @arrival_at(stop)).with_room)
+      .filter(id => @parcels[id].offer is not none)
+    if needless.is_empty() { return }
+    for id in needless { @drop_offer(id, :withdrawn) }
+  }
+}

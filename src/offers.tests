@@ -1,0 +1,109 @@
+import ./story { Story, about, arrives, departs, door, locker, parcel, returns }
+
+fn answers(name: Str, offered: Str, accepts: Bool) -> Event {
+  :answered(events.Answer { parcel: ParcelId(name), offered: LockerId(offered), accepts })
+}
+
+// A is full, and P2's recipient has just been offered B.
+fn asked() -> Story {
+  var day = Story([
+    locker("A", "S"),
+    locker("B", "S", 300),
+    parcel("P1", "A"),
+    departs("V", "A"),
+    arrives("V", "A"),
+    :deposited(about("P1")),
+    returns("V"),
+  ])
+  expect day.tell(parcel("P2", "A")) == "offer P2 A locker_full B 300 08T08:00Z"
+  day
+}
+
+test "a yes sends the parcel to the offered locker" {
+  var day = asked()
+  expect day.wait(1h - 1ms) == ""
+  expect day.tell(answers("P2", "B", true)) == "offer_closed P2 B accepted"
+  expect day.wait(1h) == ""
+  expect day.tell(departs("V", "A B")) == "loading_list V 20 [A [] B [P2]]"
+  expect day.tell(arrives("V", "B")) == "door_assigned V P2 B 1"
+}
+
+test "a van doesn't take a parcel to the offered locker before the answer" {
+  var day = asked()
+  expect day.tell(departs("V", "A B")) == "loading_list V 0 [A [] B []]; delayed P2 A locker_full"
+}
+
+test "after a no, the recipient isn't asked again, and the room goes to someone else" {
+  var day = asked()
+  expect day.tell(answers("P2", "B", false)) == "offer_closed P2 B declined"
+  expect day.tell(departs("V", "A B")) == "loading_list V 0 [A [] B []]; delayed P2 A locker_full"
+  expect day.tell(parcel("P3", "A")) == "offer P3 A locker_full B 300 08T08:00Z"
+}
+
+test "silence isn't a yes, and nor is a late one, but a missed van asks again" {
+  var day = asked()
+  expect day.wait(1h) == "offer_closed P2 B no_answer"
+  expect day.tell(answers("P2", "B", true)) fails Refusal.no_open_offer
+  expect day.tell(departs("V", "A B"))
+    == "loading_list V 0 [A [] B []]; delayed P2 A locker_full; "
+      + "offer P2 A locker_full B 300 08T09:00Z"
+}
+
+test "an answer to a question that wasn't asked is refused" {
+  var day = asked()
+  expect day.tell(answers("P2", "C", true)) fails Refusal.no_open_offer
+  expect day.tell(answers("P1", "B", true)) fails Refusal.no_open_offer
+  expect day.tell(answers("P9", "B", true)) fails Refusal.unknown_parcel
+}
+
+test "offered room is neither offered again nor given to a later parcel" {
+  var day = asked()
+  expect day.tell(parcel("P3", "A")) == ""
+  expect day.tell(parcel("P4", "B")) == ""
+  expect day.tell(departs("V", "B")) == "loading_list V 0 [B []]; delayed P4 B locker_full"
+}
+
+test "if the chosen locker has room after all, offers are withdrawn, and so is the room kept" {
+  var day = asked()
+  _ = day.tell(locker("C", "S", 1200))
+  expect day.tell(parcel("P3", "B")) == "offer P3 B locker_full C 900 08T08:00Z"
+  _ = day.tell(:picked_up(about("P1")))
+  expect day.tell(departs("V", "B A"))
+    == "offer_closed P2 B withdrawn; offer_closed P3 C withdrawn; "
+      + "loading_list V 40 [B [P3] A [P2]]"
+  expect day.tell(answers("P2", "B", true)) fails Refusal.no_open_offer
+}
+
+test "the offer is of the nearest locker with a suitable door, within reach" {
+  var day = Story([
+    locker("A", "L"),
+    locker("B", "L", 100),
+    locker("C", "S_", 1000),
+    locker("D", "S_", -500),
+    locker("E", "S_", 1001),
+  ])
+  expect day.tell(parcel("P1", "A", "S_")) == "offer P1 A no_suitable_door D 500 08T08:00Z"
+  expect day.tell(parcel("P2", "A", "S_")) == "offer P2 A no_suitable_door C 1000 08T08:00Z"
+  expect day.tell(parcel("P3", "A", "S_")) == ""
+}
+
+test "nobody is asked if their locker is expected to have room by then" {
+  var day = asked()
+  _ = day.tell(answers("P2", "B", true))
+  _ = day.tell(locker("C", "S", 100))
+  _ = day.wait(44h)
+  expect day.tell(parcel("P3", "A")) == ""
+}
+
+test "a recipient is asked when their parcel comes back for lack of a door" {
+  var day = Story([
+    locker("A", "S"),
+    locker("B", "S", 300),
+    parcel("P1", "A"),
+    departs("V", "A"),
+    :door_broken(door("A", 1)),
+  ])
+  expect day.tell(arrives("V", "B")) == ""
+  expect day.tell(returns("V"))
+    == "delayed P1 A brought_back; offer P1 A doors_broken B 300 08T08:00Z"
+}

@@ -1,0 +1,15 @@
+// The operator's choices. A change applies to the waits that begin after it.
+import cli
+import ./events
+
+pub data Policy {
+  stay: Wait = 48h,        // how long a parcel waits in a locker
+  answer_time: Wait = 1h,  // how long a recipient has to answer an offer
+  look_ahead: Wait = 4h,   // how far ahead to forecast, until a van says when it's due
+  nearby: Meters = 1000,   // how far away an offered locker may be
+}
+
+pub Policy is cli.Cli { nearby as "--nearby METERS" }
+
+pub type Wait = Duration where 1s <= it <= 24h * events.horizon_days, "must be from 1s to 720h"
+pub type Meters = Int where it >= 0
