@@ -1,6 +1,12 @@
 // What happens because time has passed.
 part of depot
 
+// How long a parcel may wait with no van leaving for its locker, before that counts as a delay.
+const van_interval = 24h
+
+// How long a van may be past its time, or a courier take over a deposit, before that counts too.
+const courier_slack = 1h
+
 // Moves the clock. Whatever fell due on the way happens at its own time, so the outcome doesn't
 // depend on how often this is called.
 pub fn Depot.advance(edit self, now: Moment) {
@@ -10,6 +16,7 @@ pub fn Depot.advance(edit self, now: Moment) {
     if not @parcels.has(id) { continue }
     @check_offer(id)
     @check_stay(id)
+    @check_progress(id)
   }
 
   @now = now
@@ -36,4 +43,22 @@ fn Depot.check_stay(edit self, id: ParcelId) {
 
   @lockers[locker].set_stay(id, :expired, @now)
   @tell(:expired(notices.AtLocker { parcel: id, locker }))
+}
+
+fn Depot.expect_progress(edit self, id: ParcelId, wait: Duration) {
+  overdue_at = @set_alarm(id, wait)
+  @parcels[id].overdue_at = overdue_at
+}
+
+// Explains the delays that no event reveals, because they come of something not happening.
+fn Depot.check_progress(edit self, id: ParcelId) {
+  overdue_at = @parcels[id].overdue_at else return
+  if overdue_at > @now { return }
+
+  match @parcels[id].whereabouts {
+    :at_depot => @delay(id, :no_van)
+    :on_van(_) => @delay(id, :van_late)
+    :at_door(_) => @delay(id, :deposit_unconfirmed)
+    :in_locker => {}
+  }
 }

@@ -44,6 +44,7 @@ fn Depot.give_doors(edit self, van: VanId, locker: LockerId) -> List<(ParcelId, 
   for at, parcel in aboard {
     if placements[at] is :door(door) {
       @parcels[parcel.id].whereabouts = :at_door(van)
+      @expect_progress(parcel.id, courier_slack)
       @tell(:door_assigned(AtDoor { van, parcel: parcel.id, locker, door }))
     }
 

@@ -71,6 +71,7 @@ fn Depot.add_parcel(edit self, new: events.NewParcel) {
   @parcel_count += 1
   @parcels[new.parcel] = Parcel.new(new.parcel, need, new.locker, @parcel_count)
   @lines[new.locker].push(new.parcel)
+  @expect_progress(new.parcel, van_interval)
   @offer_if_crowded_out(new.parcel)
 }
 
@@ -93,5 +94,11 @@ fn Depot.tell(edit self, take news: News) {
 }
 
 fn Depot.delay(edit self, id: ParcelId, reason: Reason) {
+  // The reason stands until the parcel moves, except that at the depot the vans may stop coming.
+  @parcels[id].overdue_at = none
+  if @parcels[id].whereabouts is :at_depot and reason is not :no_van {
+    @expect_progress(id, van_interval)
+  }
+
   @tell(:delayed(notices.Delay { parcel: id, locker: @parcels[id].destination, reason }))
 }

@@ -35,7 +35,11 @@ fn Depot.load(edit self, route: events.Route) {
   var stops = List<notices.StopList>()
   for at, stop in route.stops {
     parcels = outlooks[at].with_room.filter(id => cargo.has(id))
-    for id in parcels { @parcels[id].whereabouts = :on_van(route.van) }
+    for id in parcels {
+      @parcels[id].whereabouts = :on_van(route.van)
+      @expect_progress(id, 1m * stop.minutes + courier_slack)
+    }
+
     stops.push(notices.StopList { locker: stop.locker, parcels })
   }
 

@@ -18,6 +18,8 @@ pub type Parcel {
   pub readonly offer: Offer? = none,
   pub readonly has_declined: Bool = false,
   pub whereabouts: Whereabouts = :at_depot,
+  // When to report a delay, if it hasn't moved on by then and no other reason has been given.
+  pub overdue_at: Moment? = none,
 }
   // What the recipient asked for is never forgotten.
   claim every method { @id == old @id and @need == old @need }

@@ -1,0 +1,32 @@
+import ./story { Story, arrives, departs, door, locker, parcel }
+
+test "a day without a van is a delay, which is reported once" {
+  var day = Story([locker("A", "S"), parcel("P1", "A")])
+  expect day.wait(24h - 1m) == ""
+  expect day.wait(1m) == "delayed P1 A no_van"
+  expect day.wait(1000h) == ""
+}
+
+test "that day counts from the last van that left the parcel behind" {
+  var day = Story([locker("A", "S"), parcel("P1", "A")])
+  _ = day.wait(10h)
+  expect day.tell(departs("V", "A", liters: 0)) == "loading_list V 0 [A []]; delayed P1 A van_full"
+  expect day.wait(24h - 1m) == ""
+  expect day.wait(1m) == "delayed P1 A no_van"
+}
+
+test "a van that's an hour late is a delay, and so is an hour without word of a deposit" {
+  var day = Story([locker("A", "S"), parcel("P1", "A"), departs("V", "A", minutes: 30)])
+  expect day.wait(89m) == ""
+  expect day.wait(1m) == "delayed P1 A van_late"
+  _ = day.tell(arrives("V", "A"))
+  expect day.wait(59m) == ""
+  expect day.wait(1m) == "delayed P1 A deposit_unconfirmed"
+}
+
+test "a van that came and found no room isn't called late" {
+  var day =
+    Story([locker("A", "S"), parcel("P1", "A"), departs("V", "A"), :door_broken(door("A", 1))])
+  expect day.tell(arrives("V", "A")) == "delayed P1 A doors_broken"
+  expect day.wait(48h) == ""
+}
