@@ -10,9 +10,9 @@ import ./notices { AtDoor, News, Notice, Outcome, Reason }
 import ./parcel { Offer, Parcel, Whereabouts }
 import ./policy { Policy }
 import ./room { Room }
-import ./sizes { DoorKind, Need }
+import ./sizes { DoorKind, Need, SizeClass }
 
-part loading, offers, delivery, deadlines
+part loading, offers, delivery, deadlines, reports
 
 pub type Depot {
   pub policy: Policy = Policy {},
@@ -47,6 +47,7 @@ pub fn Depot.handle(edit self, event: Event) {
     :picked_up(about) => @pick_up(about.parcel)
     :door_broken(about) => @set_broken(about, true)
     :door_repaired(about) => @set_broken(about, false)
+    :report_asked(about) => @report(about.locker)
     :time_passed => {}
   }
 }

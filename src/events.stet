@@ -17,6 +17,7 @@ pub type Event =
   | picked_up(AboutParcel)
   | door_broken(AboutDoor)
   | door_repaired(AboutDoor)
+  | report_asked(AboutLocker)
   | time_passed
 
 pub Event is Json { tag = :member("type") }
@@ -46,6 +47,7 @@ pub data Visit { van: VanId, locker: LockerId }
 pub data Removal { van: VanId, parcel: ParcelId }
 pub data AboutVan { van: VanId }
 pub data AboutParcel { parcel: ParcelId }
+pub data AboutLocker { locker: LockerId }
 pub data AboutDoor { locker: LockerId, door: DoorNumber }
 
 // Why an event can't be true of the depot as it stands. A refused event changes nothing.

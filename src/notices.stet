@@ -2,6 +2,7 @@
 import format
 import json { Json }
 import ./ids { DoorNumber, LockerId, ParcelId, VanId }
+import ./sizes { SizeClass }
 
 // Notices are numbered from 1, with no gaps.
 pub data Notice { number: Int, at: Moment, news: format.Flat<News> }
@@ -18,6 +19,7 @@ pub type News =
   | door_pending(AtDoor)
   | ready(Ready)
   | expired(AtLocker)
+  | report(Report)
 
 pub News is Json { tag = :member("type") }
 
@@ -39,6 +41,17 @@ pub type Outcome = accepted | declined | no_answer | withdrawn
 pub data AtDoor { van: VanId, parcel: ParcelId, locker: LockerId, door: DoorNumber }
 pub data Ready { parcel: ParcelId, locker: LockerId, door: DoorNumber, until: Moment }
 pub data AtLocker { parcel: ParcelId, locker: LockerId }
+
+pub data Report { locker: LockerId, doors: List<DoorCounts>, line: List<ParcelId> }
+
+pub data DoorCounts {
+  size: SizeClass,
+  free: Int = 0,
+  reserved: Int = 0,
+  occupied: Int = 0,
+  expired: Int = 0,
+  broken: Int = 0,
+}
 
 pub data Delay { parcel: ParcelId, locker: LockerId, reason: Reason }
 
