@@ -37,6 +37,7 @@ pub fn Depot.handle(edit self, event: Event) {
   match event {
     :locker_added(new) => @add_locker(new)
     :parcel_arrived(new) => @add_parcel(new)
+    :parcel_recalled(about) => @recall(about.parcel)
     :answered(answer) => @take_answer(answer)
     :van_departing(route) => @load(route)
     :van_arrived(visit) => @arrive(visit.van, visit.locker)
@@ -74,6 +75,15 @@ fn Depot.add_parcel(edit self, new: events.NewParcel) {
   @lines[new.locker].push(new.parcel)
   @expect_progress(new.parcel, van_interval)
   @offer_if_crowded_out(new.parcel)
+}
+
+// This is the only way out for a parcel that can't fit its locker, and whose recipient wants no
+// other.
+fn Depot.recall(edit self, id: ParcelId) {
+  if @find(id).whereabouts is not :at_depot { fail Refusal.not_at_depot }
+
+  @drop_offer(id, :withdrawn)
+  @forget(id)
 }
 
 fn Depot.find(self, id: ParcelId) -> read Parcel {

@@ -7,6 +7,7 @@ import ./sizes { Height, SizeClass }
 pub type Event =
   | locker_added(NewLocker)
   | parcel_arrived(NewParcel)
+  | parcel_recalled(AboutParcel)
   | answered(Answer)
   | van_departing(Route)
   | van_arrived(Visit)
@@ -59,6 +60,7 @@ pub table Refusal | message: Str {
   van_not_out     | "that van isn't on a trip"
   unknown_parcel  | "there's no such parcel, or it has left"
   unknown_door    | "that locker has no such door"
+  not_at_depot    | "that parcel isn't at the depot"
   not_at_door     | "that parcel isn't waiting to be put behind a door"
   not_in_locker   | "that parcel isn't in a locker"
   not_expired     | "that parcel's stay hasn't expired"

@@ -107,3 +107,11 @@ test "a recipient is asked when their parcel comes back for lack of a door" {
   expect day.tell(returns("V"))
     == "delayed P1 A brought_back; offer P1 A doors_broken B 300 08T08:00Z"
 }
+
+test "a recalled parcel gives up its offer, and its room at both lockers" {
+  var day = asked()
+  expect day.tell(:parcel_recalled(about("P1"))) fails Refusal.not_at_depot
+  expect day.tell(:parcel_recalled(about("P2"))) == "offer_closed P2 B withdrawn"
+  expect day.tell(parcel("P3", "B")) == ""
+  expect day.tell(departs("V", "A B")) == "loading_list V 20 [A [] B [P3]]"
+}
