@@ -1,0 +1,163 @@
+// Follows the events and the notices from outside, as an inspector would, and checks the rules in
+// NOTES.md. It calls none of the planner's code.
+import ./events { Event, NewDoor, NewParcel }
+import ./ids { LockerId, ParcelId, VanId }
+import ./notices { Notice }
+
+type Place = depot | van(VanId) | door(VanId, Int)
+data SeenDoor { built: NewDoor, is_broken: Bool = false, parcel: ParcelId? = none }
+
+// `joined` says when it joined the line of the locker that it's for.
+data SeenOffer { locker: LockerId, deadline: Moment, joined: Int }
+data SeenParcel { label: NewParcel, joined: Int, place: Place = :depot, offer: SeenOffer? = none }
+
+pub type Auditor {
+  doors: Map<(LockerId, Int), SeenDoor> = Map(),
+  parcels: Map<ParcelId, SeenParcel> = Map(),
+  steps: Int = 0,
+  last_number: Int = 0,
+  pub readonly doors_given: Int = 0,
+  pub readonly redirected: Int = 0,
+}
+
+pub fn Auditor.new() -> Auditor { Auditor {} }
+
+// Takes an event that was accepted, and the notices that it led to.
+pub fn Auditor.follow(edit self, event: Event, now: Moment, told: [Notice]) {
+  @note_event(event, now, told)
+  for notice in told { @note_notice(notice) }
+  if event is :van_departing(route) { @check_left_behind(route, told) }
+}
+
+fn Auditor.note_event(edit self, event: Event, now: Moment, told: [Notice]) {
+  @steps += 1
+  match event {
+    :locker_added(new) => for built in new.doors {
+      @doors[(new.locker, built.door)] = SeenDoor { built }
+    }
+    :parcel_arrived(label) => {
+      expect not @parcels.has(label.parcel)
+      @parcels[label.parcel] = SeenParcel { label, joined: @steps }
+    }
+    :answered(answer) => {
+      edit parcel = @parcels[answer.parcel]
+      offer = parcel.offer.take() else panic("an answer was accepted with no offer open")
+      expect offer.locker == answer.offered and now < offer.deadline
+      if answer.accepts {
+        (parcel.label.locker, parcel.joined) = (offer.locker, offer.joined)
+        @redirected += 1
+      }
+    }
+    :not_deposited(about) => {
+      van = @empty_door_of(about.parcel)
+      is_back = reason_for(about.parcel, told) == :brought_back
+      @parcels[about.parcel].place = if is_back { :depot } else { :van(van) }
+    }
+    :picked_up(about) => @leave_locker(about.parcel)
+    :taken_out(removal) => @leave_locker(removal.parcel)
+    :parcel_recalled(about) => { expect @parcels.swap_remove(about.parcel)?.place == :depot }
+    :van_returned(about) => for id in @parcels.keys() {
+      if @parcels[id].place != :van(about.van) { continue }
+      expect reason_for(id, told) == :brought_back
+      @parcels[id].place = :depot
+    }
+    :door_broken(about) => @doors[(about.locker, about.door)].is_broken = true
+    :door_repaired(about) => @doors[(about.locker, about.door)].is_broken = false
+    :van_departing(_) | :van_arrived(_) | :deposited(_) | :report_asked(_) | :time_passed => {}
+  }
+}
+
+fn Auditor.empty_door_of(edit self, id: ParcelId) -> VanId {
+  :door(van, number) = copy @parcels[id].place else panic("the parcel has no door")
+  @doors[(@parcels[id].label.locker, number)].parcel = none
+  van
+}
+
+fn Auditor.leave_locker(edit self, id: ParcelId) {
+  _ = @empty_door_of(id)
+  @parcels.swap_remove(id)
+}
+
+fn Auditor.note_notice(edit self, notice: Notice) {
+  @steps += 1
+  @last_number += 1
+  expect notice.number == @last_number
+  match notice.news.value {
+    :loading_list(list) => for stop in list.stops {
+      for id in stop.parcels {
+        expect @parcels[id].place == :depot and @parcels[id].label.locker == stop.locker
+        @parcels[id].place = :van(list.van)
+      }
+    }
+    :door_assigned(given) => @check_door(given)
+    :offer(asked) => {
+      expect @parcels[asked.parcel].offer is none and @parcels[asked.parcel].place == :depot
+      @parcels[asked.parcel].offer = SeenOffer {
+        locker: asked.offered,
+        deadline: asked.deadline,
+        joined: @steps,
+      }
+    }
+    // A recall closes the offer of a parcel that has just left.
+    :offer_closed(closed) => if edit @parcels.get(closed.parcel) is some(parcel) {
+      parcel.offer = none
+    }
+    :ready(ready) => {
+      expect @doors[(ready.locker, ready.door)].parcel == ready.parcel
+    }
+    :take_out(order) => {
+      expect @doors[(order.locker, order.door)].parcel == order.parcel
+    }
+    :delayed(_) | :door_pending(_) | :expired(_) | :report(_) => {}
+  }
+}
+
+fn Auditor.check_door(edit self, given: notices.AtDoor) {
+  edit door = @doors[(given.locker, given.door)]
+  edit parcel = @parcels[given.parcel]
+  expect not door.is_broken
+  expect door.built.size.liters >= parcel.label.size.liters
+  expect door.built.height is :low or not parcel.label.low_door
+  expect given.locker == parcel.label.locker
+  if parcel.place == :door(given.van, given.door) { return }  // The courier asked again.
+
+  expect door.parcel is none and parcel.place == :van(given.van)
+  door.parcel = given.parcel
+  parcel.place = :door(given.van, given.door)
+  @doors_given += 1
+}
+
+fn Auditor.check_left_behind(self, route: events.Route, told: [Notice]) {
+  aboard = @parcels.values().filter(parcel => parcel.place == :van(route.van))
+  spare_liters = route.liters - aboard.sum(parcel => parcel.label.size.liters)
+  expect spare_liters >= 0 and aboard.all(parcel => parcel.offer is none)
+
+  for id, left in @parcels {
+    if left.place != :depot or not route.stops.any(stop => stop.locker == left.label.locker) {
+      continue
+    }
+
+    reason = reason_for(id, told) else panic("a parcel was left behind with no reason")
+    if reason is :van_full {
+      expect left.label.size.liters > spare_liters
+    } else {
+      expect not aboard.any(loaded => took_room_of(loaded, left))
+    }
+  }
+}
+
+// Whether a later parcel was loaded for a door that the earlier one could certainly have used.
+fn took_room_of(loaded: SeenParcel, left: SeenParcel) -> Bool {
+  loaded.label.locker == left.label.locker
+    and loaded.joined > left.joined
+    and loaded.label.size.liters >= left.label.size.liters
+    and (loaded.label.low_door or not left.label.low_door)
+}
+
+fn reason_for(id: ParcelId, told: [Notice]) -> notices.Reason? {
+  for notice in told {
+    if notice.news.value is :delayed(delay) and delay.parcel == id { return delay.reason }
+  }
+
+  none
+}
