@@ -1,5 +1,6 @@
 // All that the planner knows, and how each event changes it. It uses no ports: it's given events
 // and the time, and gives back notices.
+import bytes { Bytes }
 import format
 import sorted { SortedSet }
 import ./door { Door }
@@ -29,6 +30,8 @@ pub type Depot {
   notice_count: Int = 0,
   new_notices: List<Notice> = [],
 }
+
+pub Depot is Bytes
 
 pub fn Depot.new() -> Depot { Depot {} }
 

@@ -1,4 +1,5 @@
 // One compartment. Only this module can change one, so its claims hold for the whole program.
+import bytes { Bytes }
 import ./ids { DoorNumber, ParcelId }
 import ./sizes { DoorKind, Need }
 
@@ -25,6 +26,8 @@ pub type Door {
       old @occupant is none and not old @is_broken
     }
   }
+
+pub Door is Bytes
 
 pub fn Door.new(number: DoorNumber, kind: DoorKind) -> Door { Door { number, kind } }
 

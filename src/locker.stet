@@ -1,4 +1,5 @@
 // One locker: its doors, which of them will be free later, and which parcel gets which.
+import bytes { Bytes }
 import ./door { Door, Stay }
 import ./ids { DoorNumber, ParcelId }
 import ./parcel { Parcel }
@@ -17,6 +18,8 @@ pub type Placement =
   | door(DoorNumber)
   | after_take_out(DoorNumber)  // That door will do, once its expired parcel is out.
   | no_room
+
+pub Locker is Bytes
 
 pub fn Locker.new(position: Position, take doors: List<Door>, now: Moment) -> Locker {
   Locker { position, doors, pickups: Pickups.new(now) }

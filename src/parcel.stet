@@ -1,4 +1,5 @@
 // One parcel, and its recipient's say in where it goes. Only this module can redirect a parcel.
+import bytes { Bytes }
 import ./ids { LockerId, ParcelId, VanId }
 import ./sizes { Need }
 
@@ -25,6 +26,8 @@ pub type Parcel {
   claim every method { @id == old @id and @need == old @need }
   // Nothing but an answer changes where a parcel goes.
   claim every method except [answer] { @destination == old @destination }
+
+pub Parcel is Bytes
 
 pub fn Parcel.new(id: ParcelId, need: Need, destination: LockerId, rank: Int) -> Parcel {
   Parcel { id, need, rank, destination }

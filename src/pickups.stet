@@ -1,4 +1,5 @@
 // Learns how quickly one locker's parcels are picked up, for each hour of the Polish day.
+import bytes { Bytes }
 import tzdata
 import zone
 
@@ -20,6 +21,8 @@ table guessed_rate(hour: Int) -> F64 {
 pub data Tally { pickups: Int = 0, waited: Duration = 0s }
 
 pub type Pickups { by_hour: [Tally; 24], waiting: Int = 0, since: Moment }
+
+pub Pickups is Bytes
 
 pub fn Pickups.new(now: Moment) -> Pickups { Pickups { by_hour: [Tally {}; 24], since: now } }
 
