@@ -3,23 +3,32 @@ import cli
 import io
 import ./policy { Policy }
 import ./replay
+import ./sender
+import ./worker
 
 // Plans which parcels go to which lockers. Events and notices are JSON, one on each line.
 data Options { command: Command }
 
 type Command =
-  | replay(file: cli.FileOrDash, Policy)  // play a file of timed events, and print the notices
+  | run(folder: cli.File, Policy)  // start the worker, which prints the notices
+  | send(folder: cli.File)  // pass it the events on standard input, and print its replies
+  | replay(file: cli.FileOrDash, Policy)  // play a file of timed events, with no worker
 
 Options is cli.Cli { command as "COMMAND" }
 
-// Returns whether every event was accepted.
+// Returns false if an event that it was given was refused.
 fn run(command: Command) -> Bool {
   match command {
+    :run(folder, policy) => {
+      worker.run(folder.path(), policy)
+      true
+    }
+    :send(folder) => sender.run(worker.socket_in(folder.path()))
     :replay(file, policy) => replay.run(file.path(), policy)
   }
 }
 
-fn main() -> u8 {
+pub fn main() -> u8 {
   options = cli.read<Options>("lockers") catch e { return cli.report(e) }
   all_accepted = run(options.command) catch e { return io.report(2, "lockers: {e}") }
   if all_accepted { 0 } else { 1 }

@@ -32,7 +32,7 @@ pub fn Story.wait(edit self, time: Duration) -> Text {
 }
 
 // Gives each notice's type and its values, as in "delayed P1 A van_full; delayed P2 A van_full".
-fn in_brief(notices: [Notice]) -> Text {
+pub fn in_brief(notices: [Notice]) -> Text {
   notices.map(notice => values(json.parse(json.encode(notice.news.value)).root())).join("; ")
 }
 

@@ -1,0 +1,124 @@
+// The long-running command. At the same time it serves each sender, keeps the deadlines and prints
+// the notices. They all go through one engine, which saves each change before it's reported.
+import error
+import format
+import io
+import json
+import net
+import streams
+import tasks
+import server/state_machine
+import ./desk { Command, Desk, Message, Reply }
+import ./events { Event }
+import ./notices { Notice }
+import ./policy { Policy }
+
+// This is room for a locker of some 20,000 doors.
+const max_message_bytes = 1 << 20
+
+const notices_per_write = 1000
+
+type Query = unprinted | is_due(Moment)
+type Finding = unprinted(List<Notice>) | is_due(Bool)
+
+// A refused event is a Reply, so the engine itself never refuses a command.
+data NoRefusal {}
+
+shared port Engine = state_machine.Machine<Desk, Command, Query, Reply, NoRefusal, Finding>
+
+pub fn socket_in(folder: Path) -> Path { "{folder}/socket" }
+
+// Works until SIGTERM or Ctrl-C, or fails if it can't go on saving or printing.
+pub fn run(folder: Path, policy: Policy) {
+  // Whoever can reach the socket can answer for any recipient.
+  io.make_private_folders(folder)
+  _lock = io.lock("{folder}/lock", 0s) catch io.Error { reason: :busy, .. } {
+    fail error.other("another worker is using {folder.display()}")
+  }
+
+  with Engine = state_machine.new() {
+    state_machine.run(
+      Engine,
+      "{folder}/state",
+      () => Desk.new(),
+      execute: (edit state, command) => state.execute(command),
+      look_up: look_up,
+      serve: () => serve_until_stopped(folder, policy),
+    )
+  }
+}
+
+fn look_up(state: Desk, query: Query) -> Finding {
+  match query {
+    :unprinted => :unprinted(copy state.unprinted.first_items(notices_per_write))
+    :is_due(now) => :is_due(state.depot.has_alarm_by(now))
+  }
+}
+
+fn execute(take command: Command) -> Reply {
+  state_machine.execute(Engine, command) catch NoRefusal(_) { panic("nothing fails with this") }
+}
+
+fn serve_until_stopped(folder: Path, policy: Policy) {
+  tasks.cancel_when(
+    () => serve(folder, policy) catch e {
+      if not tasks.is_canceled() { fail e }
+    },
+    () => { _ = Signal.wait_for_term() },
+  )
+}
+
+fn serve(folder: Path, policy: Policy) {
+  _ = execute(:set_policy(policy))
+  listener = net.listen_at(socket_in(folder))
+  _ = tasks.all(
+    () => tasks.workers(() => listener.next_client(), serve_sender),
+    () => keep_deadlines(),
+    () => print_notices(),
+  )
+}
+
+// Replies to each line with one line. If a change can't be saved, it hangs up instead.
+fn serve_sender(take sender: net.Conn) {
+  var lines = streams.LineReader.new(max_message_bytes)
+  {
+    while sender.next_line(edit lines) { sender.add("{json.encode(reply_to(lines.line()))}\n") }
+  } catch e {
+    if not tasks.is_canceled() { Log.line("lockers: dropped a sender: {e}") }
+  }
+}
+
+fn reply_to(line: [u8]) -> Reply {
+  message = json.decode_strict<Message>(line) catch e {
+    return :refused(desk.Refused { reason: "malformed", message: events.explain(e) })
+  }
+
+  execute(:receive(message, Clock.now()))
+}
+
+// Every event brings the depot up to its own time, so this only makes the notices prompt.
+fn keep_deadlines() {
+  while tasks.sleep(1s) is :woke {
+    if state_machine.look_up(Engine, :is_due(Clock.now())) is :is_due(true) {
+      _ = execute(:receive(Message { event: format.Flat(Event.time_passed) }, Clock.now()))
+    }
+  }
+}
+
+// A notice is marked only once it has been written, so a crash can repeat one but can't lose it.
+fn print_notices() {
+  while not tasks.is_canceled() {
+    state_machine.on_change().watch(changes => {
+      :unprinted(batch) = state_machine.look_up(Engine, :unprinted) else panic("that was the query")
+      if batch.last() is some(last) {
+        io.write_stdout(notices.as_lines(batch)) catch e {
+          fail error.other("can't print notices: {e}")
+        }
+
+        _ = as_cleanup(() => execute(:mark_printed(last.number)))
+      } else {
+        _ = changes.wait()
+      }
+    })
+  }
+}

@@ -1,0 +1,156 @@
+// These tests run the worker and its senders on a simulated machine.
+import server/scenarios { CommandResult, HostProcess, power_loss, run_command, start_command, wait }
+import ./ids { LockerId, ParcelId }
+import ./main
+import ./story { arrives, departs, locker, parcel }
+
+with scenarios
+
+fn with_machine(scene: fn()) { scenarios.run(main.main, autostart: false, scene) }
+
+fn start_worker() -> HostProcess {
+  process = start_command("run data --answer-time 20s")
+  wait(1s)
+  process
+}
+
+fn stop(process: HostProcess) {
+  process.signal(:term)
+  expect process.wait_for_exit(1m) == 0
+}
+
+fn send(batch: [Event]) -> CommandResult {
+  lines = batch.map(event => json.encode(Message { id: "1", event: format.Flat(event) }))
+  run_command("send data", input: lines.join("\n"))
+}
+
+// Leaves out a last line that a crash cut short.
+fn printed(process: HostProcess) -> List<Notice> {
+  process.stdout().lines().filter_map(line => json.try_decode<Notice>(line))
+}
+
+// P1 can't fit A, so its recipient is offered B.
+fn make_offer() {
+  expect send([locker("A", "S"), locker("B", "L", 300), parcel("P1", "A", "L")]).exit_code == 0
+}
+
+fn yes() -> Event {
+  :answered(events.Answer { parcel: ParcelId("P1"), offered: LockerId("B"), accepts: true })
+}
+
+fn outcomes(process: HostProcess) -> List<notices.Outcome> {
+  printed(process).filter_map(notice => {
+    if notice.news.value is :offer_closed(closed) { some(closed.outcome) } else { none }
+  })
+}
+
+test "each line gets a reply, and a notice goes to both its sender and the output" {
+  with_machine(() => {
+    process = start_worker()
+    sent = send([locker("A", "S"), parcel("P1", "B"), departs("V", "A")])
+    expect run_command("send data", input: "\noops\n").stdout
+      .starts_with(`{"result":"refused","reason":"malformed",`)
+    wait(1s)
+    stop(process)
+
+    expect sent.exit_code == 1 and printed(process).size == 1
+    expect sent.stdout.lines() == [
+      `{"result":"accepted","notices":[]}`,
+      `{"result":"refused","reason":"unknown_locker","message":"there's no such locker"}`,
+      `{"result":"accepted","notices":[` + process.stdout().trim() + "]}",
+    ]
+  })
+}
+
+test "an offer lapses on time while one sender is silent" {
+  with_machine(() => {
+    process = start_worker()
+    _ = start_command("send data")
+    make_offer()
+    wait(19s)
+    expect outcomes(process) == []
+    wait(3s)
+    expect outcomes(process) == [:no_answer]
+  })
+}
+
+test "an offer outlasts a restart, but not its deadline" {
+  (downtime, outcome) = each((1s, notices.Outcome.accepted), (1m, notices.Outcome.no_answer))
+  with_machine(() => {
+    first = start_worker()
+    make_offer()
+    wait(1s)
+    stop(first)
+    wait(downtime)
+
+    second = start_worker()
+    expect send([yes()]).exit_code == if outcome is :accepted { 0 } else { 1 }
+    wait(1s)
+    expect outcomes(second) == [outcome] and printed(second).size == 1
+  })
+}
+
+test "couriers who arrive together, as a door breaks, never share a door" {
+  with_machine(() => {
+    process = start_worker()
+    _ = send([locker("A", "S S S S")])
+    vans = ["U", "V", "W"]
+    for van in vans { _ = send([parcel("P{van}", "A"), departs(van, "A")]) }
+
+    racing = vans.map(van => arrives(van, "A")) + [Event.door_broken(story.door("A", 4))]
+    simulate(only: [], () => {
+      expect tasks.map(racing, event => send([event]).exit_code) == [0, 0, 0, 0]
+    })
+
+    wait(1s)
+    doors = printed(process).filter_map(notice => {
+      if notice.news.value is :door_assigned(given) { some(given.door) } else { none }
+    })
+
+    expect doors.sorted() == [1, 2, 3]
+  })
+}
+
+test "whatever fails, nothing that was confirmed is lost, and nothing is done twice" {
+  with_machine(() => {
+    first = start_worker()
+    _ = send([locker("A", "S")])
+    day = [parcel("P1", "A"), departs("V", "A"), arrives("V", "A")]
+    confirmed = simulate(() => {
+      replies = send(day).stdout.lines().size
+      wait(100ms)
+      replies
+    })
+
+    power_loss()
+    second = start_worker()
+    again = send(day)
+    expect again.exit_code == 0
+    expect again.stdout.lines()[..confirmed].all(reply => reply == `{"result":"repeated"}`)
+
+    wait(1s)
+    var all = (printed(first) + printed(second)).sorted_by(notice => notice.number)
+    all.dedup()
+    expect story.in_brief(all) == "loading_list V 20 [A [P1]]; door_assigned V P1 A 1"
+  })
+}
+
+test "if its reader goes away, the worker stops and keeps the notices" {
+  with_machine(() => {
+    first = start_worker()
+    first.close_output()
+    _ = send([departs("V", "")])
+    expect first.wait_for_exit(1m) == 2 and first.stderr().contains("can't print notices")
+    expect printed(start_worker()).size == 1
+  })
+}
+
+test "a sender needs a worker, and a folder can have only one" {
+  with_machine(() => {
+    expect send([yes()]).exit_code == 2
+    _ = start_worker()
+    expect run_command("run data")
+      == CommandResult { exit_code: 2, stderr: "lockers: another worker is using data\n" }
+    expect send([:time_passed]).exit_code == 0
+  })
+}
