@@ -2,7 +2,8 @@
 part of depot
 
 // How long a parcel may wait with no van leaving for its locker, before that counts as a delay.
-const van_interval = 24h
+// It's over a day, since a daily van doesn't always leave at the same time.
+const van_interval = 30h
 
 // How long a van may be past its time, or a courier take over a deposit, before that counts too.
 const courier_slack = 1h
@@ -45,20 +46,12 @@ fn Depot.check_stay(edit self, id: ParcelId) {
   @tell(:expired(notices.AtLocker { parcel: id, locker }))
 }
 
-fn Depot.expect_progress(edit self, id: ParcelId, wait: Duration) {
-  overdue_at = @set_alarm(id, wait)
-  @parcels[id].overdue_at = overdue_at
+// This explains the delays that no event reveals, because they come of something not happening.
+fn Depot.expect_progress(edit self, id: ParcelId, wait: Duration, or_report: Reason) {
+  at = @set_alarm(id, wait)
+  @parcels[id].overdue = Overdue { at, reason: or_report }
 }
 
-// Explains the delays that no event reveals, because they come of something not happening.
 fn Depot.check_progress(edit self, id: ParcelId) {
-  overdue_at = @parcels[id].overdue_at else return
-  if overdue_at > @now { return }
-
-  match @parcels[id].whereabouts {
-    :at_depot => @delay(id, :no_van)
-    :on_van(_) => @delay(id, :van_late)
-    :at_door(_) => @delay(id, :deposit_unconfirmed)
-    :in_locker => {}
-  }
+  if @parcels[id].overdue is some(overdue) and overdue.at <= @now { @delay(id, overdue.reason) }
 }

@@ -1,17 +1,17 @@
-import ./story { Story, arrives, departs, door, locker, parcel }
+import ./story { Story, about, arrives, departs, door, locker, parcel }
 
-test "a day without a van is a delay, which is reported once" {
+test "30 hours without a van is a delay, which is reported once" {
   var day = Story([locker("A", "S"), parcel("P1", "A")])
-  expect day.wait(24h - 1m) == ""
+  expect day.wait(30h - 1m) == ""
   expect day.wait(1m) == "delayed P1 A no_van"
   expect day.wait(1000h) == ""
 }
 
-test "that day counts from the last van that left the parcel behind" {
+test "those hours count from the last van that left the parcel behind" {
   var day = Story([locker("A", "S"), parcel("P1", "A")])
   _ = day.wait(10h)
   expect day.tell(departs("V", "A", liters: 0)) == "loading_list V 0 [A []]; delayed P1 A van_full"
-  expect day.wait(24h - 1m) == ""
+  expect day.wait(30h - 1m) == ""
   expect day.wait(1m) == "delayed P1 A no_van"
 }
 
@@ -29,4 +29,12 @@ test "a van that came and found no room isn't called late" {
     Story([locker("A", "S"), parcel("P1", "A"), departs("V", "A"), :door_broken(door("A", 1))])
   expect day.tell(arrives("V", "A")) == "delayed P1 A doors_broken"
   expect day.wait(48h) == ""
+}
+
+test "nor is one whose courier leaves an expired parcel in the way" {
+  var day = Story([locker("A", "S"), parcel("P1", "A"), departs("V", "A"), arrives("V", "A")])
+  _ = day.tell(:deposited(about("P1")))
+  _ = day.wait(48h)
+  for event in [parcel("P2", "A"), departs("W", "A"), arrives("W", "A")] { _ = day.tell(event) }
+  expect day.wait(48h) == "delayed P2 A door_not_emptied"
 }

@@ -23,7 +23,10 @@ fn Depot.arrive(edit self, van: VanId, locker: LockerId) {
   for (id, placement) in @give_doors(van, locker) {
     match placement {
       :door(_) => {}
-      :after_take_out(door) => @tell(:door_pending(AtDoor { van, parcel: id, locker, door }))
+      :after_take_out(door) => {
+        @expect_progress(id, courier_slack, or_report: :door_not_emptied)
+        @tell(:door_pending(AtDoor { van, parcel: id, locker, door }))
+      }
       :no_room => @delay(id, @why_no_room(id))
     }
   }
@@ -44,7 +47,7 @@ fn Depot.give_doors(edit self, van: VanId, locker: LockerId) -> List<(ParcelId, 
   for at, parcel in aboard {
     if placements[at] is :door(door) {
       @parcels[parcel.id].whereabouts = :at_door(van)
-      @expect_progress(parcel.id, courier_slack)
+      @expect_progress(parcel.id, courier_slack, or_report: :deposit_unconfirmed)
       @tell(:door_assigned(AtDoor { van, parcel: parcel.id, locker, door }))
     }
 
@@ -70,6 +73,7 @@ fn Depot.deposit(edit self, id: ParcelId) {
   if @find(id).whereabouts is not :at_door(_) { fail Refusal.not_at_door }
 
   @parcels[id].whereabouts = :in_locker
+  @parcels[id].overdue = none
   @leave_line(id, @parcels[id].destination)
   @start_stay(id)
 }

@@ -8,7 +8,7 @@ import ./events { Event, Refusal }
 import ./ids { LockerId, ParcelId, VanId }
 import ./locker { Locker, Placement }
 import ./notices { AtDoor, News, Notice, Outcome, Reason }
-import ./parcel { Offer, Parcel, Whereabouts }
+import ./parcel { Offer, Overdue, Parcel, Whereabouts }
 import ./policy { Policy }
 import ./room { Room }
 import ./sizes { DoorKind, Need, SizeClass }
@@ -76,7 +76,7 @@ fn Depot.add_parcel(edit self, new: events.NewParcel) {
   @parcel_count += 1
   @parcels[new.parcel] = Parcel.new(new.parcel, need, new.locker, @parcel_count)
   @lines[new.locker].push(new.parcel)
-  @expect_progress(new.parcel, van_interval)
+  @expect_progress(new.parcel, van_interval, or_report: :no_van)
   @offer_if_crowded_out(new.parcel)
 }
 
@@ -109,9 +109,9 @@ fn Depot.tell(edit self, take news: News) {
 
 fn Depot.delay(edit self, id: ParcelId, reason: Reason) {
   // The reason stands until the parcel moves, except that at the depot the vans may stop coming.
-  @parcels[id].overdue_at = none
+  @parcels[id].overdue = none
   if @parcels[id].whereabouts is :at_depot and reason is not :no_van {
-    @expect_progress(id, van_interval)
+    @expect_progress(id, van_interval, or_report: :no_van)
   }
 
   @tell(:delayed(notices.Delay { parcel: id, locker: @parcels[id].destination, reason }))

@@ -33,7 +33,7 @@ test "the latest receipts are always kept, and old ones are dropped" {
 test "a reply has only its event's notices, and all are kept until they're printed" {
   var desk = Desk.new()
   for event in [locker("A", "S"), parcel("P1", "A")] { _ = desk.send(event) }
-  reply = desk.send(departs("V", "A"), later: 25h)
+  reply = desk.send(departs("V", "A"), later: 31h)
   expect reply is :accepted(accepted) and accepted.notices.map(notice => notice.number) == [2]
   expect desk.unprinted.map(notice => notice.number) == [1, 2]
   _ = desk.execute(:mark_printed(1))

@@ -37,7 +37,7 @@ fn Depot.load(edit self, route: events.Route) {
     parcels = outlooks[at].with_room.filter(id => cargo.has(id))
     for id in parcels {
       @parcels[id].whereabouts = :on_van(route.van)
-      @expect_progress(id, 1m * stop.minutes + courier_slack)
+      @expect_progress(id, 1m * stop.minutes + courier_slack, or_report: :van_late)
     }
 
     stops.push(notices.StopList { locker: stop.locker, parcels })

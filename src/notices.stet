@@ -59,10 +59,11 @@ pub type Reason =
   | locker_full       // Each door that suits it is taken, or kept for an earlier parcel.
   | doors_broken      // Every door that suits it is broken.
   | no_suitable_door  // The locker has no door that's large enough, or low enough.
-  | no_van            // No van has left for its locker for a day.
+  | no_van            // No van has left for its locker for over a day.
   | van_full
   | van_late
-  | not_deposited  // The courier had a door for it, and didn't put it in.
+  | door_not_emptied  // It's waiting for the courier to take out an expired parcel.
+  | not_deposited     // The courier had a door for it, and didn't put it in.
   | brought_back
   | deposit_unconfirmed  // The courier had a door for it, and hasn't said whether it's in.
   | own_door_broken

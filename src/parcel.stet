@@ -1,6 +1,7 @@
 // One parcel, and its recipient's say in where it goes. Only this module can redirect a parcel.
 import bytes { Bytes }
 import ./ids { LockerId, ParcelId, VanId }
+import ./notices { Reason }
 import ./sizes { Need }
 
 pub type Whereabouts =
@@ -11,6 +12,9 @@ pub type Whereabouts =
 
 pub data Offer { locker: LockerId, deadline: Moment }
 
+// A delay to report at that time, unless the parcel has moved on or been given another reason.
+pub data Overdue { at: Moment, reason: Reason }
+
 pub type Parcel {
   pub readonly id: ParcelId,
   pub readonly need: Need,
@@ -19,8 +23,7 @@ pub type Parcel {
   pub readonly offer: Offer? = none,
   pub readonly has_declined: Bool = false,
   pub whereabouts: Whereabouts = :at_depot,
-  // When to report a delay, if it hasn't moved on by then and no other reason has been given.
-  pub overdue_at: Moment? = none,
+  pub overdue: Overdue? = none,
 }
   // What the recipient asked for is never forgotten.
   claim every method { @id == old @id and @need == old @need }
