@@ -30,6 +30,31 @@ pub type Depot {
   notice_count: Int = 0,
   new_notices: List<Notice> = [],
 }
+  // Only an arrival or an answer says where a parcel goes, or what it needs.
+  claim every method except [handle, add_parcel, take_answer] {
+    every id, parcel in @parcels { is_as_before(parcel, (old @parcels).get(id)) }
+  }
+
+spec fn is_as_before(parcel: Parcel, before: Parcel?) -> Bool {
+  before is some(was) and parcel.need == was.need and parcel.destination == was.destination
+}
+
+spec fn is_as_labeled(parcel: Parcel, id: ParcelId, label: events.NewParcel) -> Bool {
+  id == label.parcel
+    and parcel.destination == label.locker
+    and parcel.need.size == label.size
+    and parcel.need.wants_low == label.low_door
+}
+
+spec fn is_as_agreed(parcel: Parcel, before: Parcel?, answer: events.Answer, now: Moment) -> Bool {
+  before is some(was)
+    and was.offer is some(offer)
+    and answer.accepts
+    and answer.offered == offer.locker
+    and now < offer.deadline
+    and parcel.destination == offer.locker
+    and parcel.need == was.need
+}
 
 pub Depot is Bytes
 
@@ -37,6 +62,17 @@ pub fn Depot.new() -> Depot { Depot {} }
 
 // The event happens at the time that was last passed to `advance`.
 pub fn Depot.handle(edit self, event: Event) {
+  // Nobody's parcel is redirected without their consent, whatever the event.
+  claim every id, parcel in @parcels {
+    is_as_before(parcel, (old @parcels).get(id))
+      or (event is :parcel_arrived(label)
+        and not (old @parcels).has(id)
+        and is_as_labeled(parcel, id, label))
+      or (event is :answered(answer)
+        and answer.parcel == id
+        and is_as_agreed(parcel, (old @parcels).get(id), answer, old @now))
+  }
+
   match event {
     :locker_added(new) => @add_locker(new)
     :parcel_arrived(new) => @add_parcel(new)
