@@ -62,6 +62,9 @@ pub fn Depot.new() -> Depot { Depot {} }
 
 // The event happens at the time that was last passed to `advance`.
 pub fn Depot.handle(edit self, event: Event) {
+  // A refused event changes nothing.
+  claim if fails { identical(self, old self) }
+
   // Nobody's parcel is redirected without their consent, whatever the event.
   claim every id, parcel in @parcels {
     is_as_before(parcel, (old @parcels).get(id))

@@ -79,13 +79,46 @@ pub fn Locker.forecast(self, now: Moment, arrival: Moment) -> List<DoorKind> {
 // Reserves doors for a courier's parcels. If they don't all fit, earlier ones come first. Where
 // there's a choice of doors, it leaves those that the `later` parcels, still to come, will need.
 pub fn Locker.assign(edit self, parcels: [Parcel], later: [Need]) -> List<Placement> {
+  claim result.size == parcels.size and only_filled(old @doors, @doors)
+
+  // Each door that's named was empty and working, suits its parcel, and is now kept for it.
+  claim every at, placement in result {
+    if placement is :door(number) {
+      any index, door in @doors { was_given((old @doors)[index], door, number, parcels[at]) }
+    }
+  }
+
   planned = plan(@doors, parcels.map(parcel => parcel.need) + later)
   var placements = List<Placement>()
   for at, parcel in parcels {
+    invariant placements.size == at and only_filled(old @doors, @doors)
+    invariant every done, placement in placements {
+      if placement is :door(number) {
+        planned[done] is some(index)
+          and was_given((old @doors)[index], @doors[index], number, parcels[done])
+      }
+    }
+
     placements.push(if planned[at] is some(index) { @place(parcel, index) } else { :no_room })
   }
 
   placements
+}
+
+spec fn was_given(before: Door, after: Door, number: DoorNumber, parcel: Parcel) -> Bool {
+  before.number == number
+    and before.occupant is none
+    and not before.is_broken
+    and before.kind.suits(parcel.need)
+    and after.holds(parcel.id)
+}
+
+// No door that was occupied or broken has changed.
+spec fn only_filled(before: [Door], after: [Door]) -> Bool {
+  before.size == after.size and every index, door in after {
+    door == before[index]
+      or (before[index].is_free() and not door.is_free() and door.kind == before[index].kind)
+  }
 }
 
 fn Locker.place(edit self, parcel: Parcel, index: Size) -> Placement {
