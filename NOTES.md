@@ -1,5 +1,15 @@
 # Notes
 
+## Open questions
+- **How do the other systems connect?** The spec names none, so events and notices are JSON lines.
+  Something else has to send offers to recipients, and check that an answer is really theirs.
+- **Are the times right?** The spec gives none. README.md has the ones that were chosen.
+- **Should someone who didn't answer be asked again?** For now they are, each time that a van leaves
+  their parcel behind for lack of room, or brings it back with none expected. Offers go out at any
+  hour, even at night.
+- **Do lockers change?** One can't yet be moved, enlarged or removed. To close one, report its doors
+  as broken.
+
 ## Rules that must always hold
 1. My parcel is only given a compartment that is empty and working, and that it fits.
 2. If I asked for a low door, I never get a high one.
@@ -8,3 +18,25 @@
 5. If a van leaves without my parcel, or brings it back, the depot is told why.
 6. A parcel that joined my locker's line after mine isn't loaded into the room that mine needs.
 7. What the worker has confirmed survives a crash, and so does every notice that follows from it.
+
+## Other rules
+- A van is loaded for the doors that are expected to be free when it's due, less what other vans are
+  bringing. That counts expired stays, and likely pickups rounded down, but no broken door.
+- Until a locker has a history, 6% of its parcels are expected to go in each hour from 7:00 to 22:00
+  Polish time, and 0.5% in each other hour. Weekdays and weekends aren't told apart.
+- Parcels take 20, 47 or 100 liters of a van, and the oldest go first. Expired parcels take none.
+- A parcel gets the smallest door that leaves room for the others, and a high one before a low one.
+- A door that a courier was given stays taken until a report says that it's empty, however long that is.
+- If a door won't open, the courier sends `door_broken`, `not_deposited` and `van_arrived` for another.
+- A stay doesn't expire behind a broken door, and starts afresh at the repair.
+- An expired parcel can still be picked up until it's taken out.
+- A parcel is forgotten once it's picked up, taken out or recalled, and its id may then be used again.
+- A recipient is first asked as their parcel reaches the depot, if no room is expected for it.
+- An offer is of the nearest locker, in a straight line from the parcel's present one, that's expected
+  to have a suitable door. The parcel joins the back of that line, and keeps its place in its own.
+- An offer is withdrawn if a van leaves for the parcel's own locker and that has room after all.
+- Someone who has said no isn't asked again about that parcel.
+- An answer's time is when the worker gets it. Deadlines keep running while the worker is stopped.
+- Notices give times in UTC. A replay's times can't go backward, or be before 1970.
+- An event with an unknown field is refused. A wait or a stop is at most 30 days ahead, and the worker
+  hangs up on a line of over 1 MiB.

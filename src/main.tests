@@ -18,6 +18,18 @@ test "replay prints a day's notices" with scenarios {
   })
 }
 
+const example: [u8] = embed "../examples/day.jsonl"
+
+test "the example day is accepted, and a shorter time to answer makes its yes too late"
+    with scenarios {
+  scenarios.run(main, autostart: false, files: [("day", example)], () => {
+    played = run_command("replay day")
+    expect played.exit_code == 0 and played.stdout.count("door_assigned") == 3
+    hurried = run_command("replay day --answer-time 15m")
+    expect hurried.exit_code == 1 and hurried.stdout.count("door_assigned") == 2
+  })
+}
+
 test "replay reports each bad line, and carries on" with scenarios {
   twice = `[{"locker":"A","minutes":1},`
   lines: List<Str> = [
