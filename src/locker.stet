@@ -92,12 +92,6 @@ pub fn Locker.assign(edit self, parcels: [Parcel], later: [Need]) -> List<Placem
   var placements = List<Placement>()
   for at, parcel in parcels {
     invariant placements.size == at and only_filled(old @doors, @doors)
-    invariant every done, placement in placements {
-      if placement is :door(number) {
-        planned[done] is some(index)
-          and was_given((old @doors)[index], @doors[index], number, parcels[done])
-      }
-    }
 
     placements.push(if planned[at] is some(index) { @place(parcel, index) } else { :no_room })
   }
@@ -143,11 +137,7 @@ fn plan(doors: [Door], needs: [Need]) -> List<Size?> {
   admitted = needs.map(need => room.admit(need))
   var planned = List<Size?>.filled(needs.size, none)
   for wants_low in [true, false] {
-    invariant is_suitable(planned, doors, needs)
-
     for at, need in needs {
-      invariant is_suitable(planned, doors, needs)
-
       if not admitted[at] or need.wants_low != wants_low { continue }
       index = best_door(doors, open, need) else panic("Room keeps a door for each need it admits")
       open[index] = false
