@@ -1,4 +1,5 @@
 // These tests run the worker and its senders on a simulated machine.
+import sim
 import server/scenarios { CommandResult, HostProcess, power_loss, run_command, start_command, wait }
 import ./ids { LockerId, ParcelId }
 import ./main
@@ -97,6 +98,8 @@ test "couriers who arrive together, as a door breaks, never share a door" {
     vans = ["U", "V", "W"]
     for van in vans { _ = send([parcel("P{van}", "A"), departs(van, "A")]) }
 
+    // Otherwise the simulator may hold up the printing task for longer than this test waits.
+    sim.set_max_delay(100ms)
     racing = vans.map(van => arrives(van, "A")) + [Event.door_broken(story.door("A", 4))]
     simulate(only: [], () => {
       expect tasks.map(racing, event => send([event]).exit_code) == [0, 0, 0, 0]
