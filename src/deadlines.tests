@@ -1,4 +1,4 @@
-import ./story { Story, about, arrives, departs, door, locker, parcel }
+import ./story { Story, about, arrives, departs, door, locker, parcel, returns }
 
 test "30 hours without a van is a delay, which is reported once" {
   var day = Story([locker("A", "S"), parcel("P1", "A")])
@@ -15,6 +15,14 @@ test "those hours count from the last van that left the parcel behind" {
   expect day.wait(1m) == "delayed P1 A no_van"
 }
 
+test "or from the van that brought it back" {
+  var day = Story([locker("A", "S"), parcel("P1", "A"), departs("V", "A")])
+  _ = day.wait(1h)
+  expect day.tell(returns("V")) == "delayed P1 A brought_back"
+  expect day.wait(30h - 1m) == ""
+  expect day.wait(1m) == "delayed P1 A no_van"
+}
+
 test "a van that's an hour late is a delay, and so is an hour without word of a deposit" {
   var day = Story([locker("A", "S"), parcel("P1", "A"), departs("V", "A", minutes: 30)])
   expect day.wait(89m) == ""
@@ -22,6 +30,12 @@ test "a van that's an hour late is a delay, and so is an hour without word of a 
   _ = day.tell(arrives("V", "A"))
   expect day.wait(59m) == ""
   expect day.wait(1m) == "delayed P1 A deposit_unconfirmed"
+}
+
+test "a van with a long way to go isn't late until an hour after it's due" {
+  var day = Story([locker("A", "S"), parcel("P1", "A"), departs("V", "A", minutes: 40 * 60)])
+  expect day.wait(41h - 1m) == ""
+  expect day.wait(1m) == "delayed P1 A van_late"
 }
 
 test "a van that came and found no room isn't called late" {
@@ -37,4 +51,10 @@ test "nor is one whose courier leaves an expired parcel in the way" {
   _ = day.wait(48h)
   for event in [parcel("P2", "A"), departs("W", "A"), arrives("W", "A")] { _ = day.tell(event) }
   expect day.wait(48h) == "delayed P2 A door_not_emptied"
+}
+
+test "what fell due in a long wait is dated when it fell due" {
+  var day = Story([locker("A", "S S"), parcel("P1", "A"), departs("V", "A"), parcel("P2", "A")])
+  day.depot.advance(story.start + 100h)
+  expect day.depot.take_notices().map(notice => notice.at - story.start) == [90m, 30h]
 }

@@ -1,4 +1,4 @@
-import ./story { Story, departs, locker, parcel, returns }
+import ./story { Story, about, departs, locker, parcel, returns }
 
 test "a van takes what there's room for at its stops, and each parcel left has a reason" {
   var day = Story([locker("A", "S M"), locker("B", "S"), locker("C", "S")])
@@ -28,6 +28,54 @@ test "a small van takes the oldest parcels that fit in it, whatever their stop" 
   ])
   expect day.tell(departs("V", "A B", liters: 120))
     == "loading_list V 120 [A [] B [P1 P3]]; delayed P2 A van_full; delayed P4 A van_full"
+}
+
+test "parcels take 20, 47 and 100 liters, and their names don't decide which goes first" {
+  var day = Story([
+    locker("A", "L L L L"),
+    parcel("Z", "A", "L"),
+    parcel("Y", "A", "M"),
+    parcel("X", "A", "M"),
+    parcel("W", "A"),
+  ])
+  expect day.tell(departs("V", "A", liters: 193))
+    == "loading_list V 167 [A [Z Y W]]; delayed X A van_full"
+}
+
+test "each stop is loaded for the stays that will have ended when the van is due there" {
+  var day = Story([locker("A", "S"), locker("B", "S")])
+  for name in ["A", "B"] {
+    day.deliver("OLD{name}", name)
+    _ = day.tell(parcel("P{name}", name))
+  }
+
+  stops: events.Stops = [
+    events.Stop { locker: LockerId("A"), minutes: 48 * 60 - 1 },
+    events.Stop { locker: LockerId("B"), minutes: 48 * 60 },
+  ]
+  expect day.tell(:van_departing(events.Route { van: VanId("V"), liters: 1000, stops }))
+    == "loading_list V 20 [A [] B [PB]]; delayed PA A locker_full"
+}
+
+test "a van that's due later is loaded for more pickups" {
+  var day = Story([locker("A", "S S S S S")])
+  day.deliver("O1 O2 O3 O4 O5", "A")
+  for name in ["P1", "P2", "P3"] { _ = day.tell(parcel(name, "A")) }
+
+  // At 6% an hour, 0.8 of the five go in three hours, 1.1 in four, and 2.1 in nine.
+  (hours, list) = each((3, "0 [A []]"), (4, "20 [A [P1]]"), (9, "40 [A [P1 P2]]"))
+  expect day.tell(departs("V", "A", minutes: hours * 60)).starts_with("loading_list V {list};")
+}
+
+test "more is loaded for a locker where people came quickly yesterday" {
+  var day = Story([locker("A", "S S S S S")])
+  day.deliver("O1 O2 O3 O4 O5", "A")
+  for number in 1..=5 { _ = day.tell(:picked_up(about("O{number}"))) }
+  _ = day.wait(24h)
+
+  day.deliver("O1 O2 O3 O4 O5", "A")
+  _ = day.tell(parcel("P1", "A"))
+  expect day.tell(departs("V", "A", minutes: 3 * 60)) == "loading_list V 20 [A [P1]]"
 }
 
 test "two vans aren't loaded for the same room" {

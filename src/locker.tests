@@ -74,3 +74,25 @@ test "less is expected of a locker where nobody came yesterday" {
   locker.pick_up(ParcelId("OLD0"), morning + 23h)
   expect locker.forecast(morning + 24h, morning + 28h).size == 1 + 2
 }
+
+test "no pickup is expected from a door that's only reserved, or that's broken" {
+  expect filled(20, :reserved).forecast(morning, morning + 8h).is_empty()
+
+  var locker = filled(20, :until(morning + 48h))
+  for index in 0..20 { locker.set_broken(index, true, morning) }
+  expect locker.forecast(morning, morning + 8h).is_empty()
+}
+
+test "a day behind broken doors isn't taken for a day when nobody came" {
+  var locker = filled(20, :until(morning + 48h))
+  for index in 0..20 { locker.set_broken(index, true, morning) }
+  for index in 0..20 { locker.set_broken(index, false, morning + 24h) }
+  expect locker.forecast(morning + 24h, morning + 32h).size == 7
+}
+
+test "the pickup of a parcel that wasn't counted as waiting teaches nothing" {
+  var locker = filled(1, each(Stay.reserved, :expired))
+  guess = locker.pickups.chance(morning, morning + 1h)
+  locker.pick_up(ParcelId("OLD0"), morning + 30m)
+  expect locker.pickups.chance(morning, morning + 1h) == guess
+}

@@ -23,6 +23,13 @@ test "with no history, people are expected by day and hardly at night" {
   expect percent(pickups, at("2027-01-08T08:00:00+01:00"), each(0s, -1h)) == "0"
 }
 
+test "the day lasts from 7:00 to 22:00" {
+  pickups = Pickups.new(Moment.epoch())
+  midnight = at("2027-01-08T00:00:00+01:00")
+  expect [6h, 7h, 21h, 22h].map(hour => percent(pickups, midnight + hour, 1h))
+    == ["0", "6", "6", "0"]
+}
+
 test "a locker's own habits replace the guess, for those hours only" {
   evening = at("2027-01-01T17:00:00+01:00")
   var pickups = Pickups.new(evening)

@@ -31,6 +31,14 @@ pub fn Story.wait(edit self, time: Duration) -> Text {
   in_brief(@depot.take_notices())
 }
 
+// Takes these small parcels all the way into a locker, on a van of their own.
+pub fn Story.deliver(edit self, names: Str, to: Str) {
+  for name in names.words() { _ = @tell(parcel(name, to)) }
+  for event in [departs("EARLY", to), arrives("EARLY", to)] { _ = @tell(event) }
+  for name in names.words() { _ = @tell(:deposited(about(name))) }
+  _ = @tell(returns("EARLY"))
+}
+
 // Gives each notice's type and its values, as in "delayed P1 A van_full; delayed P2 A van_full".
 pub fn in_brief(notices: [Notice]) -> Text {
   notices.map(notice => values(json.parse(json.encode(notice.news.value)).root())).join("; ")
