@@ -1,4 +1,4 @@
-import ./story { Story, about, arrives, departs, door, locker, parcel, returns, takes_out }
+import ./story { Story, about, answers, arrives, departs, door, locker, parcel, returns, takes_out }
 
 // Locker A has one door, and van V's courier has just been given it for P1.
 fn at_the_door() -> Story {
@@ -24,6 +24,45 @@ test "a courier gets a door for each parcel, and the same ones on asking again" 
     expect day.tell(arrives("V", "A"))
       == "door_assigned V P1 A 3; door_assigned V LOW A 2; door_assigned V BIG A 1"
   }
+}
+
+test "a courier leaves the door that a parcel still to come will need" {
+  (kind, given) = each(("S_", 2), ("M", 1), ("L", 1))
+  var day =
+    Story([locker("A", "S_ L"), parcel("P1", "A"), departs("V", "A"), parcel("P2", "A", kind)])
+  is_on_a_van = each(false, true)
+  if is_on_a_van { _ = day.tell(departs("W", "A")) }
+  expect day.tell(arrives("V", "A")) == "door_assigned V P1 A {given}"
+}
+
+test "a door is left for a parcel on another van before one at the depot, even an older one" {
+  var day = Story([
+    locker("A", "S_ L S"),
+    parcel("P1", "A"),
+    departs("V", "A"),
+    parcel("BIG", "A", "L"),
+    parcel("LOW", "A", "S_"),
+  ])
+  expect day.tell(departs("W", "A", liters: 20))
+    == "loading_list W 20 [A [LOW]]; delayed BIG A van_full"
+  _ = day.tell(:door_broken(door("A", 3)))
+  expect day.tell(arrives("V", "A")) == "door_assigned V P1 A 2"
+  expect day.tell(arrives("W", "A")) == "door_assigned W LOW A 1"
+}
+
+test "the last door goes to the first in its locker's line, and not to an older, redirected parcel" {
+  var day = Story([
+    locker("A", "S"),
+    locker("B", "S S", 300),
+    parcel("MOVED", "A"),
+    parcel("FIRST", "B"),
+    :door_broken(door("A", 1)),
+    departs("U", "A"),
+    answers("MOVED", "B", true),
+  ])
+  expect day.tell(departs("V", "B")) == "loading_list V 40 [B [FIRST MOVED]]"
+  _ = day.tell(:door_broken(door("B", 2)))
+  expect day.tell(arrives("V", "B")) == "door_assigned V FIRST B 1; delayed MOVED B locker_full"
 }
 
 test "if the only low door breaks on the way, a high one isn't used instead" {
@@ -58,6 +97,27 @@ test "an expired parcel's door goes to the next parcel once the courier has empt
   expect day.tell(takes_out("V", "P1")) == "door_assigned V P2 A 1"
 }
 
+test "no courier is sent to an expired parcel's door until it's repaired" {
+  var day = in_the_locker()
+  expect day.wait(48h) == "expired P1 A"
+  for event in [parcel("P2", "A"), departs("V", "A"), :door_broken(door("A", 1))] {
+    _ = day.tell(event)
+  }
+
+  expect day.tell(arrives("V", "A")) == "delayed P2 A doors_broken"
+  expect day.tell(:door_repaired(door("A", 1))) == ""
+  expect day.tell(arrives("V", "A")) == "take_out V P1 A 1; door_pending V P2 A 1"
+}
+
+test "word that an expired parcel has gone is taken, even if its door is thought to be broken" {
+  var day = in_the_locker()
+  _ = day.wait(48h)
+  is_broken = each(false, true)
+  if is_broken { _ = day.tell(:door_broken(door("A", 1))) }
+  expect day.tell(each(Event.picked_up(about("P1")), takes_out("V", "P1"))) == ""
+  expect day.tell(:picked_up(about("P1"))) fails Refusal.unknown_parcel
+}
+
 test "a stay doesn't run out behind a broken door, and starts again at the repair" {
   var day = in_the_locker()
   expect day.tell(:door_broken(door("A", 1))) == "delayed P1 A own_door_broken"
@@ -74,6 +134,12 @@ test "nobody is called to a door that broke as their parcel went in" {
   for event in [Event.door_broken(door("A", 1)), arrives("V", "A"), :deposited(about("P1"))] {
     expect day.tell(event) == "delayed P1 A own_door_broken"
   }
+}
+
+test "a repair doesn't call anyone to a door that's only reserved" {
+  var day = at_the_door()
+  _ = day.tell(:door_broken(door("A", 1)))
+  expect day.tell(:door_repaired(door("A", 1))) == ""
 }
 
 test "a courier whose door won't open gives it up, and gets another" {
@@ -95,6 +161,12 @@ test "a door that may have a parcel behind it is held until the courier says" {
   expect day.tell(departs("V", "A")) == "loading_list V 0 [A []]; delayed P2 A locker_full"
   expect day.tell(:not_deposited(about("P1"))) == "delayed P1 A brought_back"
   expect day.tell(departs("W", "A")) == "loading_list W 20 [A [P1]]; delayed P2 A locker_full"
+}
+
+test "a courier isn't told of a door from the van's last trip" {
+  var day = at_the_door()
+  for event in [returns("V"), departs("V", "A")] { _ = day.tell(event) }
+  expect day.tell(arrives("V", "A")) == ""
 }
 
 test "reports that can't be true of a locker are refused" {

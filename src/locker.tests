@@ -56,6 +56,15 @@ test "an expired parcel's door is only given out once it's empty" {
   expect locker.assign(parcels_of([small]), []) == [:door(0)]
 }
 
+test "a free door goes before an expired parcel's, unless that would use up a low one" {
+  (kind, placement) =
+    each((small_high, Placement.door(1)), (small_low, Placement.after_take_out(0)))
+  var locker = locker_of([small_high, kind])
+  _ = locker.assign(parcels_of([small], "OLD"), [])
+  locker.set_stay(ParcelId("OLD0"), :expired, morning)
+  expect locker.assign(parcels_of([small]), []) == [placement]
+}
+
 test "a broken door is neither given out nor counted on" {
   var locker = each(locker_of([small_high]), filled(1, :expired), filled(1, :until(morning + 1h)))
   locker.set_broken(0, true, morning)

@@ -1,8 +1,4 @@
-import ./story { Story, about, arrives, departs, door, locker, parcel, returns }
-
-fn answers(name: Str, offered: Str, accepts: Bool) -> Event {
-  :answered(events.Answer { parcel: ParcelId(name), offered: LockerId(offered), accepts })
-}
+import ./story { Story, about, answers, arrives, departs, door, locker, parcel, returns }
 
 // A is full, and P2's recipient has just been offered B.
 fn asked() -> Story {

@@ -91,6 +91,10 @@ pub fn parcel(name: Str, to: Str, kind: Str = "S") -> Event {
   })
 }
 
+pub fn answers(name: Str, offered: Str, accepts: Bool) -> Event {
+  :answered(events.Answer { parcel: ParcelId(name), offered: LockerId(offered), accepts })
+}
+
 pub fn departs(van: Str, lockers: Str, liters: Int = 1000, minutes: Int = 30) -> Event {
   stops = lockers.words().map(name => events.Stop { locker: LockerId(name), minutes })
   :van_departing(events.Route { van: VanId(van), liters, stops })
