@@ -30,6 +30,15 @@ test "the example day is accepted, and a shorter time to answer makes its yes to
   })
 }
 
+test "replay's other options count too" with scenarios {
+  (option, news) = each(("--stay 72h", `"type":"expired"`), ("--nearby 100", `"type":"offer"`))
+  scenarios.run(main, autostart: false, files: [("day", example)], () => {
+    expect run_command("replay day").stdout.contains(news)
+    played = run_command("replay day {option}").stdout
+    expect played.contains("report") and not played.contains(news)
+  })
+}
+
 test "replay reports each bad line, and carries on" with scenarios {
   twice = `[{"locker":"A","minutes":1},`
   lines: List<Str> = [

@@ -70,6 +70,28 @@ test "if the chosen locker has room after all, offers are withdrawn, and so is t
   expect day.tell(answers("P2", "B", true)) fails Refusal.no_open_offer
 }
 
+test "an offer is only withdrawn if the room is expected by the time that the van is due" {
+  var early = asked(), late = asked()
+  expect early.tell(departs("V", "A", minutes: 48 * 60 - 1))
+    == "loading_list V 0 [A []]; delayed P2 A locker_full"
+  expect late.tell(departs("V", "A", minutes: 48 * 60))
+    == "offer_closed P2 B withdrawn; loading_list V 20 [A [P2]]"
+}
+
+test "those left for lack of a door are asked in order, while there's room nearby" {
+  var day = Story([locker("A", "S")])
+  for number in 1..=5 { _ = day.tell(parcel("P{number}", "A")) }
+  for event in [locker("B", "S", 600), locker("C", "S S", 300)] { _ = day.tell(event) }
+  expect day.tell(departs("V", "A", liters: 0))
+      .split_text("; ")
+      .filter(news => news.starts_with("offer"))
+    == [
+      "offer P2 A locker_full C 300 08T08:00Z",
+      "offer P3 A locker_full C 300 08T08:00Z",
+      "offer P4 A locker_full B 600 08T08:00Z",
+    ]
+}
+
 test "the offer is of the nearest locker with a suitable door, within reach" {
   var day = Story([
     locker("A", "L"),

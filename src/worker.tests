@@ -91,6 +91,26 @@ test "an offer outlasts a restart, but not its deadline" {
   })
 }
 
+test "a worker that's started again follows its new options" {
+  with_machine(() => {
+    first = start_worker()
+    _ = send([
+      locker("A", "S"),
+      locker("B", "L", 2000),
+      parcel("OLD", "B"),
+      departs("V", "B"),
+      arrives("V", "B"),
+    ])
+    stop(first)
+
+    // B is only offered if it's within reach, and its parcel's stay ends within the look-ahead.
+    _ = start_command("run data --stay 10h --look-ahead 10h --nearby 2000")
+    wait(1s)
+    sent = send([Event.deposited(story.about("OLD")), parcel("P1", "A", "L")])
+    expect sent.stdout.contains(`"offered":"B"`)
+  })
+}
+
 test "couriers who arrive together, as a door breaks, never share a door" {
   with_machine(() => {
     process = start_worker()
