@@ -39,4 +39,4 @@
 - An answer's time is when the worker gets it. Deadlines keep running while the worker is stopped.
 - Notices give times in UTC. A replay's times can't go backward, or be before 1970.
 - An event with an unknown field is refused. A wait or a stop is at most 30 days ahead, and the worker
-  hangs up on a line of over 1 MiB.
+  hangs up on a line of over 1 MiB, counting its newline.

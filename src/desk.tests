@@ -20,6 +20,12 @@ test "a different event isn't taken for a repeat, and nor is one without an id" 
   for _ in 0..2 { expect desk.send(:time_passed) is :accepted(_) }
 }
 
+test "a repeat is recognized after a thousand other messages" {
+  var desk = Desk.new()
+  for number in 0..=1000 { expect desk.send(:time_passed, "{number}") is :accepted(_) }
+  expect desk.send(:time_passed, "0") is :repeated
+}
+
 test "the latest receipts are always kept, and old ones are dropped" {
   var receipts = Receipts {}
   for latest in 0..10 {

@@ -64,6 +64,25 @@ test "replay reports each bad line, and carries on" with scenarios {
   })
 }
 
+test "a locker can't have two doors with one number" with scenarios {
+  line = day[0].replace("[", `[{"door":1,"size":"large","height":"high"},`)
+  scenarios.run(main, autostart: false, () => {
+    expect replayed([line]) == CommandResult {
+      exit_code: 1,
+      stderr: "lockers: line 1: \"doors\": can't list a door twice\n",
+    }
+  })
+}
+
+test "a stop or a wait is at most 30 days ahead" with scenarios {
+  scenarios.run(main, autostart: false, () => {
+    expect replayed([day[0], day[3].replace(":30", ":43200")]).exit_code == 0
+    expect replayed([day[0], day[3].replace(":30", ":43201")]).exit_code == 1
+    expect run_command("replay - --stay 720h").exit_code == 0
+    expect run_command("replay - --stay 721h").exit_code == 2
+  })
+}
+
 test "a missing file or a wrong command exits with 2" with scenarios {
   scenarios.run(main, autostart: false, () => {
     expect run_command("replay x")

@@ -21,3 +21,10 @@ test "a report counts each door once, by size and state, and lists the parcels t
   expect day.tell(:report_asked(events.AboutLocker { locker: LockerId("A") }))
     == "report A [small 1 0 0 1 1 medium 1 0 1 0 0 large 2 1 0 0 0] [L1 S3]"
 }
+
+test "there's no report of an unknown locker" {
+  var day = Story([locker("A", "S")])
+  expect day.tell(:report_asked(events.AboutLocker {
+    locker: LockerId("B"),
+  })) fails Refusal.unknown_locker
+}

@@ -63,6 +63,16 @@ test "each line gets a reply, and a notice goes to both its sender and the outpu
   })
 }
 
+test "a misspelled request for a low door is refused, and not ignored" {
+  with_machine(() => {
+    _ = start_worker()
+    _ = send([locker("A", "S")])
+    line = `{"type":"parcel_arrived","parcel":"P1","locker":"A","size":"small","low":true}`
+    expect run_command("send data", input: line).stdout
+      .starts_with(`{"result":"refused","reason":"malformed",`)
+  })
+}
+
 test "an offer lapses on time while one sender is silent" {
   with_machine(() => {
     process = start_worker()

@@ -35,7 +35,17 @@ parcels_of() {
   seq 25 | sed 's/.*/{"type":"parcel_arrived","id":"&","parcel":"'"$1"'&","locker":"A","size":"small"}/'
 }
 
+# Sends an event whose line has that many bytes, counting its newline.
+send_long() { send "$(printf '{"type":"time_passed"%*s}' $(($1 - 23)) '')" > /dev/null 2>&1; }
+
 start 1
+[ "$(ls -ld data | cut -c 1-10)" = drwx------ ]
+
+send_long 1048576
+code=0
+send_long 1048577 || code=$?
+[ "$code" -eq 2 ]
+
 add_locker A 52.200 70 > /dev/null
 add_locker B 52.201 20 > /dev/null
 
