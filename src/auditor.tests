@@ -3,30 +3,45 @@
 import ./events { Event, NewDoor, NewParcel }
 import ./ids { LockerId, ParcelId, VanId }
 import ./notices { Notice }
+import ./policy { Policy }
 
 type Place = depot | van(VanId) | door(VanId, Int)
 data SeenDoor { built: NewDoor, is_broken: Bool = false, parcel: ParcelId? = none }
 
 // `joined` says when it joined the line of the locker that it's for.
 data SeenOffer { locker: LockerId, deadline: Moment, joined: Int }
-data SeenParcel { label: NewParcel, joined: Int, place: Place = :depot, offer: SeenOffer? = none }
+
+data SeenParcel {
+  label: NewParcel,
+  joined: Int,
+  place: Place = :depot,
+  offer: SeenOffer? = none,
+  is_deposited: Bool = false,
+  stay_ends: Moment? = none,
+  is_expired: Bool = false,
+}
 
 pub type Auditor {
+  policy: Policy,
   doors: Map<(LockerId, Int), SeenDoor> = Map(),
   parcels: Map<ParcelId, SeenParcel> = Map(),
+  just_placed: List<SeenParcel> = [],  // The parcels that the latest event gave a door.
   steps: Int = 0,
   last_number: Int = 0,
   pub readonly doors_given: Int = 0,
   pub readonly redirected: Int = 0,
 }
 
-pub fn Auditor.new() -> Auditor { Auditor {} }
+pub fn Auditor.new(policy: Policy) -> Auditor { Auditor { policy } }
 
 // Takes an event that was accepted, and the notices that it led to.
 pub fn Auditor.follow(edit self, event: Event, now: Moment, told: [Notice]) {
+  @just_placed.clear()
   @note_event(event, now, told)
   for notice in told { @note_notice(notice) }
   if event is :van_departing(route) { @check_left_behind(route, told) }
+  if event is :van_arrived(visit) { @check_visit(visit, told) }
+  @check_deadlines(now)
 }
 
 fn Auditor.note_event(edit self, event: Event, now: Moment, told: [Notice]) {
@@ -48,6 +63,7 @@ fn Auditor.note_event(edit self, event: Event, now: Moment, told: [Notice]) {
         @redirected += 1
       }
     }
+    :deposited(about) => @parcels[about.parcel].is_deposited = true
     :not_deposited(about) => {
       van = @empty_door_of(about.parcel)
       is_back = reason_for(about.parcel, told) == :brought_back
@@ -63,7 +79,7 @@ fn Auditor.note_event(edit self, event: Event, now: Moment, told: [Notice]) {
     }
     :door_broken(about) => @doors[(about.locker, about.door)].is_broken = true
     :door_repaired(about) => @doors[(about.locker, about.door)].is_broken = false
-    :van_departing(_) | :van_arrived(_) | :deposited(_) | :report_asked(_) | :time_passed => {}
+    :van_departing(_) | :van_arrived(_) | :report_asked(_) | :time_passed => {}
   }
 }
 
@@ -92,6 +108,7 @@ fn Auditor.note_notice(edit self, notice: Notice) {
     :door_assigned(given) => @check_door(given)
     :offer(asked) => {
       expect @parcels[asked.parcel].offer is none and @parcels[asked.parcel].place == :depot
+      expect asked.deadline == notice.at + @policy.answer_time
       @parcels[asked.parcel].offer = SeenOffer {
         locker: asked.offered,
         deadline: asked.deadline,
@@ -103,12 +120,48 @@ fn Auditor.note_notice(edit self, notice: Notice) {
       parcel.offer = none
     }
     :ready(ready) => {
-      expect @doors[(ready.locker, ready.door)].parcel == ready.parcel
+      door = @doors[(ready.locker, ready.door)]
+      expect door.parcel == ready.parcel and not door.is_broken
+      expect @parcels[ready.parcel].is_deposited and ready.until == notice.at + @policy.stay
+      @parcels[ready.parcel].stay_ends = ready.until
+    }
+    :expired(about) => {
+      expect @parcels[about.parcel].stay_ends == notice.at and not @is_shut_in(about.parcel)
+      @parcels[about.parcel].is_expired = true
     }
     :take_out(order) => {
-      expect @doors[(order.locker, order.door)].parcel == order.parcel
+      door = @doors[(order.locker, order.door)]
+      expect door.parcel == order.parcel and @can_be_cleared(door)
     }
-    :delayed(_) | :door_pending(_) | :expired(_) | :report(_) => {}
+    :door_pending(next) => { expect @can_be_cleared(@doors[(next.locker, next.door)]) }
+    :report(report) => { expect report.line == @line_of(report.locker) }
+    :delayed(_) => {}
+  }
+}
+
+fn Auditor.is_shut_in(self, id: ParcelId) -> Bool {
+  @doors.any((_, door) => door.parcel == id and door.is_broken)
+}
+
+fn Auditor.can_be_cleared(self, door: SeenDoor) -> Bool {
+  not door.is_broken and door.parcel is some(id) and @parcels[id].is_expired
+}
+
+fn Auditor.line_of(self, locker: LockerId) -> List<ParcelId> {
+  var line = List<(Int, ParcelId)>()
+  for id, parcel in @parcels {
+    if parcel.label.locker == locker and not parcel.is_deposited { line.push((parcel.joined, id)) }
+    if parcel.offer is some(offer) and offer.locker == locker { line.push((offer.joined, id)) }
+  }
+
+  line.sorted().map(((_, id)) => id)
+}
+
+// Nothing that's due by now has been left undone.
+fn Auditor.check_deadlines(self, now: Moment) {
+  for id, parcel in @parcels {
+    if parcel.offer is some(offer) { expect now < offer.deadline }
+    if parcel.stay_ends is some(end) and end <= now { expect parcel.is_expired or @is_shut_in(id) }
   }
 }
 
@@ -124,6 +177,7 @@ fn Auditor.check_door(edit self, given: notices.AtDoor) {
   expect door.parcel is none and parcel.place == :van(given.van)
   door.parcel = given.parcel
   parcel.place = :door(given.van, given.door)
+  @just_placed.push(parcel)
   @doors_given += 1
 }
 
@@ -146,7 +200,22 @@ fn Auditor.check_left_behind(self, route: events.Route, told: [Notice]) {
   }
 }
 
-// Whether a later parcel was loaded for a door that the earlier one could certainly have used.
+fn Auditor.check_visit(self, visit: events.Visit, told: [Notice]) {
+  expect told.count(notice => notice.news.value is :take_out(_))
+    == @doors.count(((locker, _), door) => locker == visit.locker and @can_be_cleared(door))
+
+  for id, left in @parcels {
+    if left.place != :van(visit.van) or left.label.locker != visit.locker { continue }
+    if told.any(notice => notice.news.value is :door_pending(next) and next.parcel == id) {
+      continue
+    }
+
+    expect reason_for(id, told) is not none
+    expect not @just_placed.any(placed => took_room_of(placed, left))
+  }
+}
+
+// Whether a later parcel got room that the earlier one could certainly have used.
 fn took_room_of(loaded: SeenParcel, left: SeenParcel) -> Bool {
   loaded.label.locker == left.label.locker
     and loaded.joined > left.joined

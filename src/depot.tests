@@ -10,7 +10,7 @@ fn one_of(edit rng: random.Rng, words: Str) -> Text {
 
 fn random_event(edit rng: random.Rng) -> Event {
   (name, van, place) = ("P{rng.below(12)}", one_of(edit rng, "V W"), one_of(edit rng, "A B C"))
-  match rng.below(32) {
+  match rng.below(33) {
     0..=4 => parcel(name, place, one_of(edit rng, "S S S S_ M M_ L L_"))
     5..=10 => :answered(events.Answer {
       parcel: ParcelId(name),
@@ -31,13 +31,15 @@ fn random_event(edit rng: random.Rng) -> Event {
     27 => :picked_up(about(name))
     28 => :parcel_recalled(about(name))
     29 => :door_broken(door(place, 1 + rng.below(4)))
+    30 => :report_asked(events.AboutLocker { locker: LockerId(place) })
     else => :door_repaired(door(place, 1 + rng.below(4)))
   }
 }
 
 fn audit(seed: u64, steps: Int) -> Auditor {
-  var rng = random.new(seed), planner = Depot.new(), watcher = Auditor.new(), now = story.start
+  var rng = random.new(seed), planner = Depot.new(), now = story.start
   planner.policy = Policy { stay: 10h, answer_time: 20h }
+  var watcher = Auditor.new(planner.policy)
   lockers = [locker("A", "S M_", 0), locker("B", "S_ M L", 400), locker("C", "S S L_ M", 900)]
   for step in 0..steps {
     now += 10m * (rng.below(7) - 1)  // Now and then the clock is set back.
