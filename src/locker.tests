@@ -96,7 +96,8 @@ test "a day behind broken doors isn't taken for a day when nobody came" {
   var locker = filled(20, :until(morning + 48h))
   for index in 0..20 { locker.set_broken(index, true, morning) }
   for index in 0..20 { locker.set_broken(index, false, morning + 24h) }
-  expect locker.forecast(morning + 24h, morning + 32h).size == 7
+  locker.pick_up(ParcelId("OLD0"), morning + 24h)
+  expect locker.forecast(morning + 24h, morning + 32h).size == 1 + 7
 }
 
 test "the pickup of a parcel that wasn't counted as waiting teaches nothing" {

@@ -92,6 +92,11 @@ test "those left for lack of a door are asked in order, while there's room nearb
     ]
 }
 
+test "nobody is asked just because the van was full" {
+  var day = Story([locker("A", "S"), locker("B", "S", 300), parcel("P1", "A")])
+  expect day.tell(departs("V", "A", liters: 0)) == "loading_list V 0 [A []]; delayed P1 A van_full"
+}
+
 test "the offer is of the nearest locker with a suitable door, within reach" {
   var day = Story([
     locker("A", "L"),
