@@ -34,6 +34,10 @@ pub type Depot {
   claim every method except [handle, add_parcel, take_answer] {
     every id, parcel in @parcels { is_as_before(parcel, (old @parcels).get(id)) }
   }
+  // Only a recall, a pickup or a take-out makes the planner forget a parcel.
+  claim every method except [handle, recall, pick_up, take_out, forget] {
+    every id, _ in old @parcels { @parcels.has(id) }
+  }
 
 spec fn is_as_before(parcel: Parcel, before: Parcel?) -> Bool {
   before is some(was) and parcel.need == was.need and parcel.destination == was.destination
@@ -56,6 +60,19 @@ spec fn is_as_agreed(parcel: Parcel, before: Parcel?, answer: events.Answer, now
     and parcel.need == was.need
 }
 
+// Whether an event says that this parcel has gone, from a place where it could have.
+spec fn Depot.lets_go(self, id: ParcelId, event: Event) -> Bool {
+  parcel = @parcels.get(id) else return false
+  match event {
+    :parcel_recalled(about) => about.parcel == id and parcel.whereabouts is :at_depot
+    :picked_up(about) => about.parcel == id and parcel.whereabouts is :at_door(_) | :in_locker
+    :taken_out(removal) => removal.parcel == id
+      and @lockers.get(parcel.destination) is some(locker)
+      and any door in locker.doors { door.holds(id) and door.stay() is some(:expired) }
+    else => false
+  }
+}
+
 pub Depot is Bytes
 
 pub fn Depot.new() -> Depot { Depot {} }
@@ -74,6 +91,17 @@ pub fn Depot.handle(edit self, event: Event) {
       or (event is :answered(answer)
         and answer.parcel == id
         and is_as_agreed(parcel, (old @parcels).get(id), answer, old @now))
+  }
+
+  // No parcel is forgotten until an event says that it has gone, and then it is.
+  claim every id, _ in old @parcels {
+    @parcels.has(id) == (fails or not (old self).lets_go(id, event))
+  }
+
+  // A new parcel for a known locker is always taken in.
+  claim if event is :parcel_arrived(label) {
+    succeeds == ((old @lockers).has(label.locker) and not (old @parcels).has(label.parcel))
+      and (fails or @parcels.has(label.parcel))
   }
 
   match event {
