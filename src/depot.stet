@@ -13,7 +13,7 @@ import ./policy { Policy }
 import ./room { Room }
 import ./sizes { DoorKind, Need, SizeClass }
 
-part loading, offers, delivery, deadlines, reports
+part loading, offers, delivery, deadlines, reports, records
 
 pub type Depot {
   pub policy: Policy = Policy {},
@@ -37,6 +37,12 @@ pub type Depot {
   // Only a recall, a pickup or a take-out makes the planner forget a parcel.
   claim every method except [handle, recall, pick_up, take_out, forget] {
     every id, _ in old @parcels { @parcels.has(id) }
+  }
+  // The records agree in a new depot, and go on agreeing. Each exception does half of a change.
+  claim every method except [leave_line, forget] {
+    if lines_agree(old @parcels, old @lines, old @lockers) {
+      lines_agree(@parcels, @lines, @lockers)
+    }
   }
 
 spec fn is_as_before(parcel: Parcel, before: Parcel?) -> Bool {
@@ -75,7 +81,11 @@ spec fn Depot.lets_go(self, id: ParcelId, event: Event) -> Bool {
 
 pub Depot is Bytes
 
-pub fn Depot.new() -> Depot { Depot {} }
+pub fn Depot.new() -> Depot {
+  claim lines_agree(result.parcels, result.lines, result.lockers)
+
+  Depot {}
+}
 
 // The event happens at the time that was last passed to `advance`.
 pub fn Depot.handle(edit self, event: Event) {
@@ -161,10 +171,27 @@ fn Depot.find(self, id: ParcelId) -> read Parcel {
 }
 
 fn Depot.leave_line(edit self, id: ParcelId, locker: LockerId) {
+  claim every name: LockerId {
+    every other: ParcelId {
+      is_in_line(@lines, name, other)
+        == (is_in_line(old @lines, name, other) and not (name == locker and other == id))
+    }
+  }
+
+  claim every name, line in @lines {
+    (old @lines).get(name) is some(was)
+      and if was.all_distinct(each => each) { line.all_distinct(each => each) }
+  }
+
   @lines[locker].retain(other => other != id)
 }
 
 fn Depot.forget(edit self, id: ParcelId) {
+  claim if lines_agree(old @parcels, old @lines, old @lockers)
+      and (old @parcels)[id].offer is none {
+    lines_agree(@parcels, @lines, @lockers)
+  }
+
   @leave_line(id, @parcels[id].destination)
   @parcels.swap_remove(id)
 }

@@ -6,6 +6,9 @@ part of depot
 data Outlook { room: Room, with_room: List<ParcelId> = [], without_room: List<ParcelId> = [] }
 
 fn Depot.outlook(self, locker: LockerId, arrival: Moment) -> Outlook {
+  claim every id in result.with_room { is_at(@parcels.get(id), :at_depot, locker) }
+  claim every id in result.without_room { is_at(@parcels.get(id), :at_depot, locker) }
+
   var outlook = Outlook { room: Room.new(@lockers[locker].forecast(@now, arrival)) }
   for id in @lines[locker] {
     parcel = @parcels[id]
@@ -26,16 +29,43 @@ fn Depot.outlook(self, locker: LockerId, arrival: Moment) -> Outlook {
 fn Depot.arrival_at(self, stop: events.Stop) -> Moment { @now + 1m * stop.minutes }
 
 fn Depot.load(edit self, route: events.Route) {
+  claim if fails { identical(self, old self) }
+
   if @trips.has(route.van) { fail Refusal.van_is_out }
   if not route.stops.all(stop => @lockers.has(stop.locker)) { fail Refusal.unknown_locker }
 
   @withdraw_needless_offers(route.stops)
   outlooks = route.stops.map(stop => @outlook(stop.locker, @arrival_at(stop)))
   cargo = @fill_van(outlooks.flat_map(outlook => outlook.with_room), route.liters)
+  stops = @start_trip(route, outlooks, cargo)
+  liters = cargo.keys().sum(id => @parcels[id].need.size.liters)
+  @tell(:loading_list(notices.LoadingList { van: route.van, liters, stops }))
+
+  for at, outlook in outlooks { @leave_behind(route.stops[at].locker, outlook, cargo) }
+}
+
+// Puts the cargo on the van, and lists it by stop.
+fn Depot.start_trip(
+  edit self,
+  route: events.Route,
+  outlooks: [Outlook],
+  cargo: Set<ParcelId>,
+) -> List<notices.StopList> {
+  proved require outlooks.size == route.stops.size
+  proved require every at, stop in route.stops {
+    every id in outlooks[at].with_room {
+      is_at(@parcels.get(id), :at_depot, stop.locker) and @parcels[id].offer is none
+    }
+  }
+
   var stops = List<notices.StopList>()
   for at, stop in route.stops {
+    invariant only_boarded(old @parcels, @parcels, route.van, cargo)
+
     parcels = outlooks[at].with_room.filter(id => cargo.has(id))
     for id in parcels {
+      invariant only_boarded(old @parcels, @parcels, route.van, cargo)
+
       @parcels[id].whereabouts = :on_van(route.van)
       @expect_progress(id, 1m * stop.minutes + courier_slack, or_report: :van_late)
     }
@@ -44,17 +74,18 @@ fn Depot.load(edit self, route: events.Route) {
   }
 
   @trips[route.van] = cargo
-  liters = cargo.keys().sum(id => @parcels[id].need.size.liters)
-  @tell(:loading_list(notices.LoadingList { van: route.van, liters, stops }))
+  stops
+}
 
-  for at, outlook in outlooks {
-    for id in outlook.with_room {
-      if not cargo.has(id) { @delay(id, :van_full) }
-    }
+fn Depot.leave_behind(edit self, locker: LockerId, outlook: Outlook, cargo: Set<ParcelId>) {
+  proved require are_bound_for(@parcels, outlook.without_room, locker)
 
-    for id in outlook.without_room { @delay(id, @why_no_room(id)) }
-    @offer_nearby(route.stops[at].locker, outlook.without_room)
+  for id in outlook.with_room {
+    if not cargo.has(id) { @delay(id, :van_full) }
   }
+
+  for id in outlook.without_room { @delay(id, @why_no_room(id)) }
+  @offer_nearby(locker, outlook.without_room)
 }
 
 // Takes the oldest parcels first, and passes over any that's too large for the space that's left.
@@ -92,6 +123,8 @@ fn Depot.unload(edit self, van: VanId) {
 }
 
 fn Depot.bring_back(edit self, id: ParcelId) {
+  proved require @parcels.get(id) is some(parcel) and parcel.whereabouts is :on_van(_) | :at_door(_)
+
   @parcels[id].whereabouts = :at_depot
   @delay(id, :brought_back)
   @offer_if_crowded_out(id)

@@ -11,12 +11,18 @@ fn Depot.offer_if_crowded_out(edit self, id: ParcelId) {
 
 // Offers each of these recipients in turn the nearest locker that's expected to have room for them.
 fn Depot.offer_nearby(edit self, locker: LockerId, crowded_out: [ParcelId]) {
+  proved require are_bound_for(@parcels, crowded_out, locker)
+
   var unasked = crowded_out.filter(id => @parcels[id].may_be_asked())
   if unasked.is_empty() { return }
 
   for (meters, offered) in @nearby(locker) {
+    invariant are_bound_for(old @parcels, unasked, locker)
+
     var room = @outlook(offered, @now + @policy.look_ahead).room
     for id in replace(edit unasked, []) {
+      invariant are_bound_for(old @parcels, unasked, locker)
+
       if room.admit(@parcels[id].need) { @ask(id, offered, meters) } else { unasked.push(id) }
     }
 
@@ -26,6 +32,8 @@ fn Depot.offer_nearby(edit self, locker: LockerId, crowded_out: [ParcelId]) {
 
 // The other lockers within reach and their distances, nearest first.
 fn Depot.nearby(self, locker: LockerId) -> List<(Int, LockerId)> {
+  claim every found in result { found.1 != locker }
+
   here = @lockers[locker].position
   var found = List<(Int, LockerId)>()
   for id, other in @lockers {
@@ -38,6 +46,8 @@ fn Depot.nearby(self, locker: LockerId) -> List<(Int, LockerId)> {
 }
 
 fn Depot.ask(edit self, id: ParcelId, offered: LockerId, meters: Int) {
+  proved require @parcels.get(id)?.destination != offered
+
   deadline = @set_alarm(id, @policy.answer_time)
   @parcels[id].ask(Offer { locker: offered, deadline })
   @lines[offered].push(id)
@@ -66,6 +76,10 @@ fn Depot.drop_offer(edit self, id: ParcelId, outcome: Outcome) {
 // Withdraws the offers of parcels whose own locker has room after all. That frees the room that was
 // kept for them, which may make another offer needless.
 fn Depot.withdraw_needless_offers(edit self, stops: [events.Stop]) {
+  claim every stop in stops {
+    every id in @outlook(stop.locker, @arrival_at(stop)).with_room { @parcels[id].offer is none }
+  }
+
   loop {
     needless = stops
       .flat_map(stop => @outlook(stop.locker, @arrival_at(stop)).with_room)
