@@ -34,6 +34,12 @@ fn Depot.arrive(edit self, van: VanId, locker: LockerId) {
 
 // This trip's parcels that are bound for a locker and have got so far, in the order of its line.
 fn Depot.cargo_for(self, van: VanId, locker: LockerId, whereabouts: Whereabouts) -> List<Parcel> {
+  claim if lines_agree(@parcels, @lines, @lockers) and whereabouts is not :at_depot {
+    result.all_distinct(parcel => parcel.id) and every parcel in result {
+      @parcels.get(parcel.id) == parcel and is_at(parcel, whereabouts, locker)
+    }
+  }
+
   @lines[locker]
     .filter(id => @parcels[id].whereabouts == whereabouts and @trips[van].has(id))
     .map(id => copy @parcels[id])
@@ -45,6 +51,21 @@ fn Depot.give_doors(edit self, van: VanId, locker: LockerId) -> List<(ParcelId, 
   placements = @lockers[locker].assign(aboard, @needs_after(van, locker))
   var outcomes = List<(ParcelId, Placement)>()
   for at, parcel in aboard {
+    invariant if lines_agree(old @parcels, old @lines, old @lockers) {
+      only_moved(
+        old @parcels,
+        @parcels,
+        :at_door(van),
+        (id, was) => is_at(was, :on_van(van), locker) and @lockers[locker].need_of(id) is not none,
+      )
+    }
+
+    invariant every done in 0..at {
+      if placements[done] is :door(_) {
+        @parcels.get(aboard[done].id)?.whereabouts == :at_door(van)
+      }
+    }
+
     if placements[at] is :door(door) {
       @parcels[parcel.id].whereabouts = :at_door(van)
       @expect_progress(parcel.id, courier_slack, or_report: :deposit_unconfirmed)
@@ -118,6 +139,11 @@ fn Depot.take_out(edit self, van: VanId, id: ParcelId) {
 
   @lockers[locker].vacate(id, @now)
   @forget(id)
+  prove if lines_agree(old @parcels, old @lines, old @lockers)
+      and doors_agree(old @parcels, old @lockers) {
+    lines_agree(@parcels, @lines, @lockers) and doors_agree(@parcels, @lockers)
+  }
+
   if @trips.has(van) { _ = @give_doors(van, locker) }
 }
 

@@ -38,11 +38,36 @@ pub type Depot {
   claim every method except [handle, recall, pick_up, take_out, forget] {
     every id, _ in old @parcels { @parcels.has(id) }
   }
+  // Only a van or its courier moves a parcel. No deadline, offer or broken door does.
+  claim every method except [
+    handle,
+    add_parcel,
+    load,
+    start_trip,
+    unload,
+    bring_back,
+    arrive,
+    give_doors,
+    deposit,
+    release_door,
+    take_out,
+  ] {
+    every id, parcel in @parcels { (old @parcels).get(id)?.whereabouts == parcel.whereabouts }
+  }
   // The records agree in a new depot, and go on agreeing. Each exception does half of a change.
   claim every method except [leave_line, forget] {
     if lines_agree(old @parcels, old @lines, old @lockers) {
       lines_agree(@parcels, @lines, @lockers)
     }
+  }
+  claim every method except [leave_line, forget, bring_back] {
+    if lines_agree(old @parcels, old @lines, old @lockers)
+        and doors_agree(old @parcels, old @lockers) {
+      doors_agree(@parcels, @lockers)
+    }
+  }
+  claim every method {
+    if vans_agree(old @parcels, old @trips) { vans_agree(@parcels, @trips) }
   }
 
 spec fn is_as_before(parcel: Parcel, before: Parcel?) -> Bool {
@@ -83,6 +108,7 @@ pub Depot is Bytes
 
 pub fn Depot.new() -> Depot {
   claim lines_agree(result.parcels, result.lines, result.lockers)
+  claim doors_agree(result.parcels, result.lockers) and vans_agree(result.parcels, result.trips)
 
   Depot {}
 }
@@ -187,6 +213,10 @@ fn Depot.leave_line(edit self, id: ParcelId, locker: LockerId) {
 }
 
 fn Depot.forget(edit self, id: ParcelId) {
+  claim every other: ParcelId {
+    @parcels.get(other) == if other == id { none } else { (old @parcels).get(other) }
+  }
+
   claim if lines_agree(old @parcels, old @lines, old @lockers)
       and (old @parcels)[id].offer is none {
     lines_agree(@parcels, @lines, @lockers)

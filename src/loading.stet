@@ -51,7 +51,7 @@ fn Depot.start_trip(
   outlooks: [Outlook],
   cargo: Set<ParcelId>,
 ) -> List<notices.StopList> {
-  proved require outlooks.size == route.stops.size
+  proved require outlooks.size == route.stops.size and not @trips.has(route.van)
   proved require every at, stop in route.stops {
     every id in outlooks[at].with_room {
       is_at(@parcels.get(id), :at_depot, stop.locker) and @parcels[id].offer is none
@@ -116,6 +116,15 @@ fn Depot.why_no_room(self, id: ParcelId) -> Reason {
 fn Depot.unload(edit self, van: VanId) {
   cargo = @trips.swap_remove(van) else fail Refusal.van_not_out
   for id in cargo {
+    invariant if vans_agree(old @parcels, old @trips) {
+      every other, parcel in @parcels {
+        if parcel.whereabouts is :on_van(carrier) {
+          (old @parcels).get(other)?.whereabouts == parcel.whereabouts
+            and (carrier != van or _rest.has(other))
+        }
+      }
+    }
+
     whereabouts = @parcels.get(id)?.whereabouts else continue  // It has been picked up already.
     if whereabouts == :on_van(van) { @bring_back(id) }
     if whereabouts == :at_door(van) { @delay(id, :deposit_unconfirmed) }
@@ -124,6 +133,13 @@ fn Depot.unload(edit self, van: VanId) {
 
 fn Depot.bring_back(edit self, id: ParcelId) {
   proved require @parcels.get(id) is some(parcel) and parcel.whereabouts is :on_van(_) | :at_door(_)
+  claim every other, parcel in @parcels {
+    if other == id {
+      parcel.whereabouts is :at_depot
+    } else {
+      (old @parcels).get(other)?.whereabouts == parcel.whereabouts
+    }
+  }
 
   @parcels[id].whereabouts = :at_depot
   @delay(id, :brought_back)

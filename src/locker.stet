@@ -25,6 +25,27 @@ pub fn Locker.new(position: Position, take doors: List<Door>, now: Moment) -> Lo
   Locker { position, doors, pickups: Pickups.new(now) }
 }
 
+// The need that a parcel's door was given for, or none if it has no door here.
+pub spec fn Locker.need_of(self, parcel: ParcelId) -> Need? {
+  @doors[try @doors.find_where(door => door.holds(parcel))].occupant?.need
+}
+
+pub spec fn Locker.holds_none_twice(self) -> Bool {
+  every index, door in @doors {
+    every at, other in @doors {
+      if door.occupant is some(inside) and other.holds(inside.parcel) { at == index }
+    }
+  }
+}
+
+// Whether it has the same parcels as before, less any that's `gone`, and still none twice.
+spec fn Locker.has_kept(self, before: Locker, gone: ParcelId?) -> Bool {
+  if not before.holds_none_twice() { return true }
+  @holds_none_twice() and every id: ParcelId {
+    @need_of(id) == if gone == id { none } else { before.need_of(id) }
+  }
+}
+
 pub fn Locker.door_of(self, parcel: ParcelId) -> read Door { @doors[@index_of(parcel)] }
 
 fn Locker.index_of(self, parcel: ParcelId) -> Size {
@@ -32,21 +53,29 @@ fn Locker.index_of(self, parcel: ParcelId) -> Size {
 }
 
 pub fn Locker.set_stay(edit self, parcel: ParcelId, stay: Stay, now: Moment) {
+  claim @has_kept(old self, gone: none)
+
   @doors[@index_of(parcel)].set_stay(stay)
   @recount(now)
 }
 
 pub fn Locker.vacate(edit self, parcel: ParcelId, now: Moment) {
+  claim @has_kept(old self, gone: parcel)
+
   @doors[@index_of(parcel)].vacate()
   @recount(now)
 }
 
 pub fn Locker.pick_up(edit self, parcel: ParcelId, now: Moment) {
+  claim @has_kept(old self, gone: parcel)
+
   if @door_of(parcel).awaits_pickup() { @pickups.record(now) }
   @vacate(parcel, now)
 }
 
 pub fn Locker.set_broken(edit self, index: Size, is_broken: Bool, now: Moment) {
+  claim @has_kept(old self, gone: none)
+
   @doors[index].set_broken(is_broken)
   @recount(now)
 }
@@ -88,10 +117,32 @@ pub fn Locker.assign(edit self, parcels: [Parcel], later: [Need]) -> List<Placem
     }
   }
 
+  // No other door has been taken, and no parcel has two.
+  claim every index, door in @doors {
+    door == (old @doors)[index] or is_named(door, parcels, result)
+  }
+
+  spec are_new = parcels.all_distinct(parcel => parcel.id)
+    and every parcel in parcels { (old self).need_of(parcel.id) is none }
+  claim if are_new and (old self).holds_none_twice() {
+    @holds_none_twice()
+      and (every at, parcel in parcels {
+        @need_of(parcel.id) == if result[at] is :door(_) { some(parcel.need) } else { none }
+      })
+      and every id: ParcelId {
+        @need_of(id) == (old self).need_of(id) or any parcel in parcels { parcel.id == id }
+      }
+  }
+
   planned = plan(@doors, parcels.map(parcel => parcel.need) + later)
   var placements = List<Placement>()
   for at, parcel in parcels {
     invariant placements.size == at and only_filled(old @doors, @doors)
+    invariant every index, door in @doors {
+      door == (old @doors)[index] or is_named(door, parcels, placements)
+    }
+
+    invariant if are_new and (old self).holds_none_twice() { @holds_none_twice() }
 
     placements.push(if planned[at] is some(index) { @place(parcel, index) } else { :no_room })
   }
@@ -105,6 +156,16 @@ spec fn was_given(before: Door, after: Door, number: DoorNumber, parcel: Parcel)
     and not before.is_broken
     and before.kind.suits(parcel.need)
     and after.holds(parcel.id)
+}
+
+spec fn is_named(door: Door, parcels: [Parcel], placements: [Placement]) -> Bool {
+  inside = door.occupant else return false
+  any at, parcel in parcels {
+    at < placements.size
+      and placements[at] == :door(door.number)
+      and inside.parcel == parcel.id
+      and inside.need == parcel.need
+  }
 }
 
 // No door that was occupied or broken has changed.

@@ -4,6 +4,7 @@ part of depot
 type Lockers = Map<LockerId, Locker>
 type Parcels = Map<ParcelId, Parcel>
 type Lines = Map<LockerId, List<ParcelId>>
+type Trips = Map<VanId, Set<ParcelId>>
 
 // Each line has just the parcels that wait for that locker, once each. A van is loaded from the
 // lines, so a parcel that fell out of its own would never leave.
@@ -32,6 +33,30 @@ spec fn has_sound_offer(parcel: Parcel) -> Bool {
   parcel.whereabouts is :at_depot and offer.locker != parcel.destination
 }
 
+// A parcel that's said to have a door has exactly one, in its own locker, and no other parcel has
+// any. The door has the parcel's true needs, so what Door claims of those holds of the parcel.
+spec fn doors_agree(parcels: Parcels, lockers: Lockers) -> Bool {
+  (every _, locker in lockers { locker.holds_none_twice() }) and every name: LockerId {
+    every id: ParcelId {
+      lockers.get(name)?.need_of(id) == need_inside(parcels.get(id), name)
+    }
+  }
+}
+
+// The parcel's need, if it's said to have a door in that locker.
+spec fn need_inside(record: Parcel?, locker: LockerId) -> Need? {
+  parcel = try record
+  has_door = parcel.whereabouts is :at_door(_) | :in_locker
+  if has_door and parcel.destination == locker { some(parcel.need) } else { none }
+}
+
+// A parcel is only on a van that's out and that lists it, so it can't be missed when that returns.
+spec fn vans_agree(parcels: Parcels, trips: Trips) -> Bool {
+  every id, parcel in parcels {
+    if parcel.whereabouts is :on_van(van) { trips.get(van) is some(cargo) and cargo.has(id) }
+  }
+}
+
 spec fn is_at(record: Parcel?, whereabouts: Whereabouts, bound_for: LockerId) -> Bool {
   record is some(parcel) and parcel.whereabouts == whereabouts and parcel.destination == bound_for
 }
@@ -40,8 +65,13 @@ spec fn are_bound_for(parcels: Parcels, ids: [ParcelId], locker: LockerId) -> Bo
   every id in ids { parcels.get(id)?.destination == locker }
 }
 
-// Whatever has moved is in the cargo, had no open offer, and went from the depot to this van.
-spec fn only_boarded(before: Parcels, after: Parcels, van: VanId, cargo: Set<ParcelId>) -> Bool {
+// They're the same parcels, and any that has moved was picked by `may_move` and has gone to `to`.
+spec fn only_moved(
+  before: Parcels,
+  after: Parcels,
+  to: Whereabouts,
+  may_move: fn(ParcelId, Parcel) -> Bool,
+) -> Bool {
   (every id, _ in after { before.has(id) }) and every id, was in before {
     after.get(id) is some(parcel)
       and parcel.id == was.id
@@ -49,9 +79,15 @@ spec fn only_boarded(before: Parcels, after: Parcels, van: VanId, cargo: Set<Par
       and parcel.destination == was.destination
       and parcel.offer == was.offer
       and (parcel.whereabouts == was.whereabouts
-        or (was.whereabouts is :at_depot
-          and was.offer is none
-          and parcel.whereabouts == :on_van(van)
-          and cargo.has(id)))
+        or (parcel.whereabouts == to and may_move(id, was)))
   }
+}
+
+spec fn only_boarded(before: Parcels, after: Parcels, van: VanId, cargo: Set<ParcelId>) -> Bool {
+  only_moved(
+    before,
+    after,
+    :on_van(van),
+    (id, was) => was.whereabouts is :at_depot and was.offer is none and cargo.has(id),
+  )
 }
