@@ -48,6 +48,8 @@ fn Depot.check_stay(edit self, id: ParcelId) {
 
 // This explains the delays that no event reveals, because they come of something not happening.
 fn Depot.expect_progress(edit self, id: ParcelId, wait: Duration, or_report: Reason) {
+  claim @keeps_doors_true(old self)
+
   at = @set_alarm(id, wait)
   @parcels[id].overdue = Overdue { at, reason: or_report }
 }

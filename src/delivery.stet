@@ -3,24 +3,66 @@ part of depot
 
 // A courier may say this again at any time, to see their doors again or to try for more.
 fn Depot.arrive(edit self, van: VanId, locker: LockerId) {
+  claim if (old self).records_agree() { @names_true_doors(old @new_notices.size) }
+
   if not @trips.has(van) { fail Refusal.van_not_out }
   if not @lockers.has(locker) { fail Refusal.unknown_locker }
 
+  @order_take_outs(van, locker)
+  @repeat_doors(van, locker)
+  prove if (old self).records_agree() { @records_agree() }
+  outcomes = @give_doors(van, locker)
+  @explain_unplaced(van, locker, outcomes)
+}
+
+fn Depot.order_take_outs(edit self, van: VanId, locker: LockerId) {
+  claim if doors_agree(@parcels, @lockers) { @names_true_doors(old @new_notices.size) }
+
   for door in @lockers[locker].doors.filter(each => each.awaits_take_out()) {
+    invariant has_no_list(@new_notices, old @new_notices.size)
+    invariant if doors_agree(@parcels, @lockers) { @names_true_doors(old @new_notices.size) }
+
     inside = door.occupant else panic("a door that awaits a take-out has a parcel")
+    prove if doors_agree(@parcels, @lockers) {
+      @lockers[locker].door_holding(inside.parcel) == door
+    }
+
     @tell(:take_out(AtDoor { van, parcel: inside.parcel, locker, door: door.number }))
   }
+}
+
+// Tells the courier again of the doors that they already have.
+fn Depot.repeat_doors(edit self, van: VanId, locker: LockerId) {
+  claim if (old self).records_agree() { @names_true_doors(old @new_notices.size) }
+  claim @keeps_doors_true(old self)
 
   for parcel in @cargo_for(van, locker, :at_door(van)) {
+    invariant has_no_list(@new_notices, old @new_notices.size)
+    invariant if (old self).records_agree() { @names_true_doors(old @new_notices.size) }
+    invariant @keeps_doors_true(old self)
+
     door = @lockers[locker].door_of(parcel.id)
     if door.is_broken {
       @delay(parcel.id, :own_door_broken)
     } else {
+      prove if (old self).records_agree() { @lockers[locker].need_of(parcel.id) == parcel.need }
+      prove if (old self).records_agree() { door.kind.suits(parcel.need) }
       @tell(:door_assigned(AtDoor { van, parcel: parcel.id, locker, door: door.number }))
     }
   }
+}
 
-  for (id, placement) in @give_doors(van, locker) {
+fn Depot.explain_unplaced(
+  edit self,
+  van: VanId,
+  locker: LockerId,
+  outcomes: [(ParcelId, Placement)],
+) {
+  claim @keeps_doors_true(old self)
+
+  for (id, placement) in outcomes {
+    invariant @keeps_doors_true(old self)
+
     match placement {
       :door(_) => {}
       :after_take_out(door) => {
@@ -47,8 +89,25 @@ fn Depot.cargo_for(self, van: VanId, locker: LockerId, whereabouts: Whereabouts)
 
 // Tells the courier each door that it gives, and returns how every parcel fared.
 fn Depot.give_doors(edit self, van: VanId, locker: LockerId) -> List<(ParcelId, Placement)> {
+  claim if (old self).records_agree() { @names_true_doors(old @new_notices.size) }
+  claim if (old self).records_agree() { @keeps_doors_true(old self) }
+
   aboard = @cargo_for(van, locker, :on_van(van))
+  prove if (old self).records_agree() {
+    every parcel in aboard { @lockers.get(locker)?.need_of(parcel.id) is none }
+  }
+
   placements = @lockers[locker].assign(aboard, @needs_after(van, locker))
+  prove if (old self).records_agree() {
+    every at, parcel in aboard {
+      if placements[at] is :door(number) {
+        working_door(@lockers, locker, parcel.id) is some(door)
+          and door.number == number
+          and door.kind.suits(parcel.need)
+      }
+    }
+  }
+
   var outcomes = List<(ParcelId, Placement)>()
   for at, parcel in aboard {
     invariant if lines_agree(old @parcels, old @lines, old @lockers) {
@@ -56,7 +115,8 @@ fn Depot.give_doors(edit self, van: VanId, locker: LockerId) -> List<(ParcelId, 
         old @parcels,
         @parcels,
         :at_door(van),
-        (id, was) => is_at(was, :on_van(van), locker) and @lockers[locker].need_of(id) is not none,
+        (id, was) => is_at(was, :on_van(van), locker)
+          and any index, each in aboard { each.id == id and placements[index] is :door(_) },
       )
     }
 
@@ -66,16 +126,28 @@ fn Depot.give_doors(edit self, van: VanId, locker: LockerId) -> List<(ParcelId, 
       }
     }
 
+    invariant if (old self).records_agree() { @names_true_doors(old @new_notices.size) }
+
     if placements[at] is :door(door) {
-      @parcels[parcel.id].whereabouts = :at_door(van)
-      @expect_progress(parcel.id, courier_slack, or_report: :deposit_unconfirmed)
-      @tell(:door_assigned(AtDoor { van, parcel: parcel.id, locker, door }))
+      @send_to_door(AtDoor { van, parcel: parcel.id, locker, door })
     }
 
     outcomes.push((parcel.id, placements[at]))
   }
 
   outcomes
+}
+
+fn Depot.send_to_door(edit self, given: AtDoor) {
+  claim only_moved(old @parcels, @parcels, :at_door(given.van), (id, _) => id == given.parcel)
+  claim @parcels.get(given.parcel)?.whereabouts == :at_door(given.van)
+  claim every at, notice in @new_notices {
+    at < old @new_notices.size or notice.news.value == :door_assigned(given)
+  }
+
+  @parcels[given.parcel].whereabouts = :at_door(given.van)
+  @expect_progress(given.parcel, courier_slack, or_report: :deposit_unconfirmed)
+  @tell(:door_assigned(given))
 }
 
 // What a locker will be asked for after this van: by parcels on other vans, and then by the rest.
@@ -100,6 +172,8 @@ fn Depot.deposit(edit self, id: ParcelId) {
 }
 
 fn Depot.start_stay(edit self, id: ParcelId) {
+  claim @names_true_doors(old @new_notices.size)
+
   locker = @parcels[id].destination
   until = @set_alarm(id, @policy.stay)
   @lockers[locker].set_stay(id, :until(until), @now)
@@ -133,17 +207,15 @@ fn Depot.pick_up(edit self, id: ParcelId) {
 }
 
 fn Depot.take_out(edit self, van: VanId, id: ParcelId) {
+  claim if (old self).records_agree() { @names_true_doors(old @new_notices.size) }
+
   if @find(id).whereabouts is not :in_locker { fail Refusal.not_in_locker }
   locker = @parcels[id].destination
   if @lockers[locker].door_of(id).stay() is not some(:expired) { fail Refusal.not_expired }
 
   @lockers[locker].vacate(id, @now)
   @forget(id)
-  prove if lines_agree(old @parcels, old @lines, old @lockers)
-      and doors_agree(old @parcels, old @lockers) {
-    lines_agree(@parcels, @lines, @lockers) and doors_agree(@parcels, @lockers)
-  }
-
+  prove if (old self).records_agree() { @records_agree() }
   if @trips.has(van) { _ = @give_doors(van, locker) }
 }
 

@@ -13,7 +13,7 @@ import ./policy { Policy }
 import ./room { Room }
 import ./sizes { DoorKind, Need, SizeClass }
 
-part loading, offers, delivery, deadlines, reports, records
+part loading, offers, delivery, deadlines, reports, records, directions
 
 pub type Depot {
   pub policy: Policy = Policy {},
@@ -48,6 +48,7 @@ pub type Depot {
     bring_back,
     arrive,
     give_doors,
+    send_to_door,
     deposit,
     release_door,
     take_out,
@@ -55,12 +56,12 @@ pub type Depot {
     every id, parcel in @parcels { (old @parcels).get(id)?.whereabouts == parcel.whereabouts }
   }
   // The records agree in a new depot, and go on agreeing. Each exception does half of a change.
-  claim every method except [leave_line, forget] {
+  claim every method except [leave_line, forget, send_to_door] {
     if lines_agree(old @parcels, old @lines, old @lockers) {
       lines_agree(@parcels, @lines, @lockers)
     }
   }
-  claim every method except [leave_line, forget, bring_back] {
+  claim every method except [leave_line, forget, send_to_door, bring_back] {
     if lines_agree(old @parcels, old @lines, old @lockers)
         and doors_agree(old @parcels, old @lockers) {
       doors_agree(@parcels, @lockers)
@@ -68,6 +69,29 @@ pub type Depot {
   }
   claim every method {
     if vans_agree(old @parcels, old @trips) { vans_agree(@parcels, @trips) }
+  }
+  // A notice is kept as it is until it's taken.
+  claim every method except [take_notices] { (old @new_notices).is_prefix_of(@new_notices) }
+  // Only these make a loading list, or send someone to a door.
+  claim every method except [handle, load, tell] {
+    has_no_list(@new_notices, old @new_notices.size)
+  }
+  claim every method except [
+    handle,
+    arrive,
+    order_take_outs,
+    repeat_doors,
+    give_doors,
+    send_to_door,
+    take_out,
+    deposit,
+    set_broken,
+    start_stay,
+    tell,
+  ] {
+    every at, notice in @new_notices {
+      at < old @new_notices.size or not opens_a_door(notice.news.value)
+    }
   }
 
 spec fn is_as_before(parcel: Parcel, before: Parcel?) -> Bool {
@@ -107,8 +131,7 @@ spec fn Depot.lets_go(self, id: ParcelId, event: Event) -> Bool {
 pub Depot is Bytes
 
 pub fn Depot.new() -> Depot {
-  claim lines_agree(result.parcels, result.lines, result.lockers)
-  claim doors_agree(result.parcels, result.lockers) and vans_agree(result.parcels, result.trips)
+  claim result.records_agree()
 
   Depot {}
 }
@@ -140,6 +163,11 @@ pub fn Depot.handle(edit self, event: Event) {
       and (fails or @parcels.has(label.parcel))
   }
 
+  // The stops and doors that people are sent to are the ones in the records.
+  claim if (old self).records_agree() {
+    @lists_true_stops(old @new_notices.size) and @names_true_doors(old @new_notices.size)
+  }
+
   match event {
     :locker_added(new) => @add_locker(new)
     :parcel_arrived(new) => @add_parcel(new)
@@ -160,7 +188,11 @@ pub fn Depot.handle(edit self, event: Event) {
 }
 
 // Returns the notices that have been made since the last call.
-pub fn Depot.take_notices(edit self) -> List<Notice> { replace(edit @new_notices, []) }
+pub fn Depot.take_notices(edit self) -> List<Notice> {
+  claim result == old @new_notices and @new_notices.is_empty()
+
+  replace(edit @new_notices, [])
+}
 
 fn Depot.add_locker(edit self, new: events.NewLocker) {
   if @lockers.has(new.locker) { fail Refusal.locker_exists }
@@ -232,6 +264,8 @@ fn Depot.tell(edit self, take news: News) {
 }
 
 fn Depot.delay(edit self, id: ParcelId, reason: Reason) {
+  claim @keeps_doors_true(old self)
+
   // The reason stands until the parcel moves, except that at the depot the vans may stop coming.
   @parcels[id].overdue = none
   if @parcels[id].whereabouts is :at_depot and reason is not :no_van {

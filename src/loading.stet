@@ -30,6 +30,7 @@ fn Depot.arrival_at(self, stop: events.Stop) -> Moment { @now + 1m * stop.minute
 
 fn Depot.load(edit self, route: events.Route) {
   claim if fails { identical(self, old self) }
+  claim if vans_agree(old @parcels, old @trips) { @lists_true_stops(old @new_notices.size) }
 
   if @trips.has(route.van) { fail Refusal.van_is_out }
   if not route.stops.all(stop => @lockers.has(stop.locker)) { fail Refusal.unknown_locker }
@@ -58,13 +59,30 @@ fn Depot.start_trip(
     }
   }
 
+  claim only_boarded(old @parcels, @parcels, route.van, cargo)
+  claim if vans_agree(old @parcels, old @trips) { lists_the_cargo(result, route.van, @parcels) }
+
   var stops = List<notices.StopList>()
   for at, stop in route.stops {
     invariant only_boarded(old @parcels, @parcels, route.van, cargo)
+    invariant are_aboard(stops, route.van, @parcels)
+    invariant every id, parcel in @parcels {
+      (old @parcels).get(id)?.whereabouts == parcel.whereabouts or is_listed(stops, id)
+    }
 
     parcels = outlooks[at].with_room.filter(id => cargo.has(id))
-    for id in parcels {
+    for done, id in parcels {
       invariant only_boarded(old @parcels, @parcels, route.van, cargo)
+      invariant are_aboard(stops, route.van, @parcels)
+      invariant every loaded in parcels[..done] {
+        is_at(@parcels.get(loaded), :on_van(route.van), stop.locker)
+      }
+
+      invariant every other, parcel in @parcels {
+        (old @parcels).get(other)?.whereabouts == parcel.whereabouts
+          or is_listed(stops, other)
+          or parcels.has(other)
+      }
 
       @parcels[id].whereabouts = :on_van(route.van)
       @expect_progress(id, 1m * stop.minutes + courier_slack, or_report: :van_late)

@@ -25,9 +25,14 @@ pub fn Locker.new(position: Position, take doors: List<Door>, now: Moment) -> Lo
   Locker { position, doors, pickups: Pickups.new(now) }
 }
 
+pub spec fn Locker.door_holding(self, parcel: ParcelId) -> Door? {
+  opaque
+  @doors[try @doors.find_where(door => door.holds(parcel))]
+}
+
 // The need that a parcel's door was given for, or none if it has no door here.
 pub spec fn Locker.need_of(self, parcel: ParcelId) -> Need? {
-  @doors[try @doors.find_where(door => door.holds(parcel))].occupant?.need
+  @door_holding(parcel)?.occupant?.need
 }
 
 pub spec fn Locker.holds_none_twice(self) -> Bool {
@@ -46,7 +51,11 @@ spec fn Locker.has_kept(self, before: Locker, gone: ParcelId?) -> Bool {
   }
 }
 
-pub fn Locker.door_of(self, parcel: ParcelId) -> read Door { @doors[@index_of(parcel)] }
+pub fn Locker.door_of(self, parcel: ParcelId) -> read Door {
+  claim @door_holding(parcel) == result
+
+  @doors[@index_of(parcel)]
+}
 
 fn Locker.index_of(self, parcel: ParcelId) -> Size {
   @doors.find_where(door => door.holds(parcel)) else panic("the parcel has a door in this locker")
@@ -126,11 +135,10 @@ pub fn Locker.assign(edit self, parcels: [Parcel], later: [Need]) -> List<Placem
     and every parcel in parcels { (old self).need_of(parcel.id) is none }
   claim if are_new and (old self).holds_none_twice() {
     @holds_none_twice()
-      and (every at, parcel in parcels {
-        @need_of(parcel.id) == if result[at] is :door(_) { some(parcel.need) } else { none }
-      })
+      and (every at, parcel in parcels { is_placed(parcel, result[at], @door_holding(parcel.id)) })
       and every id: ParcelId {
-        @need_of(id) == (old self).need_of(id) or any parcel in parcels { parcel.id == id }
+        @door_holding(id) == (old self).door_holding(id)
+          or any parcel in parcels { parcel.id == id }
       }
   }
 
@@ -156,6 +164,11 @@ spec fn was_given(before: Door, after: Door, number: DoorNumber, parcel: Parcel)
     and not before.is_broken
     and before.kind.suits(parcel.need)
     and after.holds(parcel.id)
+}
+
+spec fn is_placed(parcel: Parcel, placement: Placement, its_door: Door?) -> Bool {
+  door = its_door else return placement is not :door(_)
+  placement == :door(door.number) and not door.is_broken and door.occupant?.need == parcel.need
 }
 
 spec fn is_named(door: Door, parcels: [Parcel], placements: [Placement]) -> Bool {

@@ -6,6 +6,12 @@ type Parcels = Map<ParcelId, Parcel>
 type Lines = Map<LockerId, List<ParcelId>>
 type Trips = Map<VanId, Set<ParcelId>>
 
+spec fn Depot.records_agree(self) -> Bool {
+  lines_agree(@parcels, @lines, @lockers)
+    and doors_agree(@parcels, @lockers)
+    and vans_agree(@parcels, @trips)
+}
+
 // Each line has just the parcels that wait for that locker, once each. A van is loaded from the
 // lines, so a parcel that fell out of its own would never leave.
 spec fn lines_agree(parcels: Parcels, lines: Lines, lockers: Lockers) -> Bool {

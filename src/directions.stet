@@ -1,0 +1,75 @@
+// What it means for the notices that people act on to agree with the depot's records. These are
+// only for claims. Each is about the notices after the first `skipped`, which are of earlier
+// events.
+part of depot
+
+spec fn has_no_list(told: [Notice], skipped: Int) -> Bool {
+  every at, notice in told { at < skipped or notice.news.value is not :loading_list(_) }
+}
+
+// Each loading list has just the parcels that are on its van, each under its own locker.
+spec fn Depot.lists_true_stops(self, skipped: Int) -> Bool {
+  every at, notice in @new_notices {
+    if at >= skipped and notice.news.value is :loading_list(list) {
+      lists_the_cargo(list.stops, list.van, @parcels)
+    }
+  }
+}
+
+spec fn lists_the_cargo(stops: [notices.StopList], van: VanId, parcels: Parcels) -> Bool {
+  are_aboard(stops, van, parcels) and every id, parcel in parcels {
+    if parcel.whereabouts == :on_van(van) { is_listed(stops, id) }
+  }
+}
+
+spec fn are_aboard(stops: [notices.StopList], van: VanId, parcels: Parcels) -> Bool {
+  every stop in stops {
+    every id in stop.parcels { is_at(parcels.get(id), :on_van(van), stop.locker) }
+  }
+}
+
+spec fn is_listed(stops: [notices.StopList], id: ParcelId) -> Bool {
+  any stop in stops { stop.parcels.has(id) }
+}
+
+// Whether it sends a courier or a recipient to open a door.
+spec fn opens_a_door(news: News) -> Bool { news is :door_assigned(_) | :take_out(_) | :ready(_) }
+
+spec fn Depot.names_true_doors(self, skipped: Int) -> Bool {
+  every at, notice in @new_notices {
+    at < skipped or names_true_door(notice.news.value, @parcels, @lockers)
+  }
+}
+
+// Whatever anyone could truly have been told of a door before is still true.
+spec fn Depot.keeps_doors_true(self, before: Depot) -> Bool {
+  every news: News {
+    if names_true_door(news, before.parcels, before.lockers) {
+      names_true_door(news, @parcels, @lockers)
+    }
+  }
+}
+
+spec fn names_true_door(news: News, parcels: Parcels, lockers: Lockers) -> Bool {
+  opaque
+  match news {
+    :door_assigned(given) => parcels.get(given.parcel) is some(parcel)
+      and is_at(parcel, :at_door(given.van), given.locker)
+      and working_door(lockers, given.locker, given.parcel) is some(door)
+      and door.number == given.door
+      and door.kind.suits(parcel.need)
+    :take_out(order) => working_door(lockers, order.locker, order.parcel) is some(door)
+      and door.number == order.door
+      and door.stay() is some(:expired)
+    :ready(ready) => working_door(lockers, ready.locker, ready.parcel) is some(door)
+      and door.number == ready.door
+      and door.stay() == :until(ready.until)
+    else => true
+  }
+}
+
+// The parcel's door in that locker, unless it has none or that's broken.
+spec fn working_door(lockers: Lockers, locker: LockerId, id: ParcelId) -> Door? {
+  door = try lockers.get(locker)?.door_holding(id)
+  if door.is_broken { none } else { some(door) }
+}
