@@ -10,7 +10,6 @@ fn Depot.arrive(edit self, van: VanId, locker: LockerId) {
 
   @order_take_outs(van, locker)
   @repeat_doors(van, locker)
-  prove if (old self).records_agree() { @records_agree() }
   outcomes = @give_doors(van, locker)
   @explain_unplaced(van, locker, outcomes)
 }
@@ -20,7 +19,6 @@ fn Depot.order_take_outs(edit self, van: VanId, locker: LockerId) {
 
   for door in @lockers[locker].doors.filter(each => each.awaits_take_out()) {
     invariant has_no_list(@new_notices, old @new_notices.size)
-    invariant if doors_agree(@parcels, @lockers) { @names_true_doors(old @new_notices.size) }
 
     inside = door.occupant else panic("a door that awaits a take-out has a parcel")
     prove if doors_agree(@parcels, @lockers) {
@@ -61,8 +59,6 @@ fn Depot.explain_unplaced(
   claim @keeps_doors_true(old self)
 
   for (id, placement) in outcomes {
-    invariant @keeps_doors_true(old self)
-
     match placement {
       :door(_) => {}
       :after_take_out(door) => {

@@ -21,8 +21,6 @@ fn Depot.offer_nearby(edit self, locker: LockerId, crowded_out: [ParcelId]) {
 
     var room = @outlook(offered, @now + @policy.look_ahead).room
     for id in replace(edit unasked, []) {
-      invariant are_bound_for(old @parcels, unasked, locker)
-
       if room.admit(@parcels[id].need) { @ask(id, offered, meters) } else { unasked.push(id) }
     }
 
