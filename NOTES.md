@@ -26,9 +26,13 @@
   Polish time, and 0.5% in each other hour. Weekdays and weekends aren't told apart.
 - Parcels take 20, 47 or 100 liters of a van, and the oldest go first. Expired parcels take none.
 - A parcel gets the smallest door that leaves room for the others, and a high one before a low one.
+  The others are those on its own van, then those on other vans, and then those at the depot.
+- If a van's parcels can't all have doors, those first in the locker's line get them.
 - A door that a courier was given stays taken until a report says that it's empty, however long that is.
 - If a door won't open, the courier sends `door_broken`, `not_deposited` and `van_arrived` for another.
-- A stay doesn't expire behind a broken door, and starts afresh at the repair.
+- A courier who asks again is only told of the doors that were given on this trip.
+- A stay doesn't expire behind a broken door, and starts afresh at the repair. One that had already
+  expired stays expired, and no courier is sent for its parcel until the repair.
 - An expired parcel can still be picked up until it's taken out.
 - A parcel is forgotten once it's picked up, taken out or recalled, and its id may then be used again.
 - A recipient is first asked as their parcel reaches the depot, if no room is expected for it.
@@ -37,6 +41,7 @@
 - An offer is withdrawn if a van leaves for the parcel's own locker and that has room after all.
 - Someone who has said no isn't asked again about that parcel.
 - An answer's time is when the worker gets it. Deadlines keep running while the worker is stopped.
+- A new `--stay` or `--answer-time` only applies to the waits that begin after it.
 - Notices give times in UTC. A replay's times can't go backward, or be before 1970.
 - An event with an unknown field is refused. A wait or a stop is at most 30 days ahead, and the worker
   hangs up on a line of over 1 MiB, counting its newline.
