@@ -1,0 +1,73 @@
+#!/usr/bin/env python3
+"""Runs a real worker whose output goes wrong, in ways that the simulated machine can't show."""
+import contextlib
+import json
+import os
+import resource
+import signal
+import socket
+import subprocess
+import time
+
+
+def eventually(attempt):
+    for _ in range(300):
+        if result := attempt():
+            return result
+        time.sleep(0.1)
+    raise AssertionError("gave up waiting")
+
+
+def connect(folder):
+    sender = socket.socket(socket.AF_UNIX)
+    sender.settimeout(30)
+    if sender.connect_ex(f"{folder}/socket") == 0:
+        return sender
+    sender.close()
+
+
+def send(folder, **event):
+    with eventually(lambda: connect(folder)) as sender:
+        sender.sendall(json.dumps(event).encode() + b"\n")
+        return sender.makefile().readline()
+
+
+@contextlib.contextmanager
+def running(folder, **options):
+    worker = subprocess.Popen([os.environ["PROGRAM"], "run", folder], **options)
+    try:
+        yield worker
+    finally:
+        worker.kill()
+        worker.wait()
+
+
+def numbers_in(lines):
+    numbers = []
+    for line in lines:
+        with contextlib.suppress(ValueError):
+            numbers.append(json.loads(line)["number"])
+    return numbers
+
+
+def a_notice_survives_a_log_that_fills_up_in_the_middle_of_it():
+    limit = 1 << 20
+
+    def limit_files():
+        signal.signal(signal.SIGXFSZ, signal.SIG_IGN)
+        resource.setrlimit(resource.RLIMIT_FSIZE, (limit, limit))
+
+    with open("notices.log", "ab", buffering=0) as log:
+        log.write(b"." * (limit - 41) + b"\n")
+        with running("full", stdout=log, stderr=subprocess.DEVNULL, preexec_fn=limit_files) as first:
+            send("full", type="van_departing", van="V", liters=0, stops=[])
+            assert first.wait(30) == 2 and os.path.getsize("notices.log") == limit
+
+        with running("full", stdout=log):
+            send("full", type="van_departing", van="W", liters=0, stops=[])
+            eventually(lambda: 2 in numbers_in(open("notices.log")))
+
+    assert numbers_in(open("notices.log")) == [1, 2]
+
+
+a_notice_survives_a_log_that_fills_up_in_the_middle_of_it()
