@@ -26,8 +26,10 @@ fn send(batch: [Event]) -> CommandResult {
 }
 
 // Leaves out a last line that a crash cut short.
-fn printed(process: HostProcess) -> List<Notice> {
-  process.stdout().lines().filter_map(line => json.try_decode<Notice>(line))
+fn printed(process: HostProcess) -> List<Notice> { readable(process.stdout()) }
+
+fn readable(log: Str) -> List<Notice> {
+  log.lines().filter_map(line => json.try_decode<Notice>(line))
 }
 
 // P1 can't fit A, so its recipient is offered B.
@@ -175,6 +177,26 @@ test "if its reader goes away, the worker stops and keeps the notices" {
     _ = send([departs("V", "")])
     expect first.wait_for_exit(1m) == 2 and first.stderr().contains("can't print notices")
     expect printed(start_worker()).size == 1
+  })
+}
+
+test "wherever the output was cut off, the next worker's makes it a log with every notice" {
+  with_machine(() => {
+    first = start_worker()
+    _ = send([locker("A", "S"), parcel("P1", "A"), parcel("P2", "A")])
+    first.close_output()
+    _ = send([departs("V", "A")])
+    expect first.wait_for_exit(1m) == 2
+
+    second = start_worker()
+    told = printed(second)
+    expect story.in_brief(told) == "loading_list V 20 [A [P1]]; delayed P2 A locker_full"
+
+    attempted = notices.as_lines(told)
+    for cut in 0..=attempted.size {
+      found = readable(attempted[..cut] + second.stdout())
+      expect told.all(notice => found.has(notice))
+    }
   })
 }
 
