@@ -70,11 +70,12 @@ fn serve_until_stopped(folder: Path, policy: Policy) {
 
 fn serve(folder: Path, policy: Policy) {
   _ = execute(:set_policy(policy))
+  was_interrupted = not next_batch().is_empty()
   listener = net.listen_at(socket_in(folder))
   _ = tasks.all(
     () => tasks.workers(() => listener.next_client(), serve_sender),
     () => keep_deadlines(),
-    () => print_notices(),
+    () => print_notices(was_interrupted),
   )
 }
 
@@ -106,19 +107,28 @@ fn keep_deadlines() {
 }
 
 // A notice is marked only once it has been written, so a crash can repeat one but can't lose it.
-fn print_notices() {
+fn print_notices(was_interrupted: Bool) {
+  // The last worker may have left part of a line, which would spoil the first notice after it.
+  if was_interrupted { print("\n") }
+
   while not tasks.is_canceled() {
     state_machine.on_change().watch(changes => {
-      :unprinted(batch) = state_machine.look_up(Engine, :unprinted) else panic("that was the query")
+      batch = next_batch()
       if batch.last() is some(last) {
-        io.write_stdout(notices.as_lines(batch)) catch e {
-          fail error.other("can't print notices: {e}")
-        }
-
+        print(notices.as_lines(batch))
         _ = as_cleanup(() => execute(:mark_printed(last.number)))
       } else {
         _ = changes.wait()
       }
     })
   }
+}
+
+fn next_batch() -> List<Notice> {
+  :unprinted(batch) = state_machine.look_up(Engine, :unprinted) else panic("that was the query")
+  batch
+}
+
+fn print(lines: Str) {
+  io.write_stdout(lines) catch e { fail error.other("can't print notices: {e}") }
 }

@@ -100,6 +100,7 @@ test "an offer outlasts a restart, but not its deadline" {
     expect send([yes()]).exit_code == if outcome is :accepted { 0 } else { 1 }
     wait(1s)
     expect outcomes(second) == [outcome] and printed(second).size == 1
+    expect second.stdout() == notices.as_lines(printed(second))  // It has no line to finish.
   })
 }
 
