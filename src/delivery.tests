@@ -97,6 +97,24 @@ test "an expired parcel's door goes to the next parcel once the courier has empt
   expect day.tell(takes_out("V", "P1")) == "door_assigned V P2 A 1"
 }
 
+test "a take-out that's reported late gives no door to a van that isn't there" {
+  var day = in_the_locker()
+  _ = day.wait(48h)
+  for event in [locker("B", "S"), departs("V", "A"), arrives("V", "A"), returns("V")] {
+    _ = day.tell(event)
+  }
+
+  for event in [parcel("P2", "A"), departs("V", "A B")] { _ = day.tell(event) }
+  has_driven_on = each(false, true)
+  if has_driven_on {
+    for stop in ["A", "B"] { _ = day.tell(arrives("V", stop)) }
+  }
+
+  expect day.tell(takes_out("V", "P1")) == ""
+  expect day.tell(returns("V")) == "delayed P2 A brought_back"
+  expect day.tell(departs("V", "A")) == "loading_list V 20 [A [P2]]"
+}
+
 test "no courier is sent to an expired parcel's door until it's repaired" {
   var day = in_the_locker()
   expect day.wait(48h) == "expired P1 A"
