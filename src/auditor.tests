@@ -25,7 +25,8 @@ pub type Auditor {
   policy: Policy,
   doors: Map<(LockerId, Int), SeenDoor> = Map(),
   parcels: Map<ParcelId, SeenParcel> = Map(),
-  just_placed: List<SeenParcel> = [],  // The parcels that the latest event gave a door.
+  last_stops: Map<VanId, LockerId> = Map(),  // Where each van last arrived on its present trip.
+  just_placed: List<SeenParcel> = [],        // The parcels that the latest event gave a door.
   steps: Int = 0,
   last_number: Int = 0,
   pub readonly doors_given: Int = 0,
@@ -79,7 +80,9 @@ fn Auditor.note_event(edit self, event: Event, now: Moment, told: [Notice]) {
     }
     :door_broken(about) => @doors[(about.locker, about.door)].is_broken = true
     :door_repaired(about) => @doors[(about.locker, about.door)].is_broken = false
-    :van_departing(_) | :van_arrived(_) | :report_asked(_) | :time_passed => {}
+    :van_departing(route) => { _ = @last_stops.swap_remove(route.van) }
+    :van_arrived(visit) => @last_stops[visit.van] = visit.locker
+    :report_asked(_) | :time_passed => {}
   }
 }
 
@@ -171,7 +174,7 @@ fn Auditor.check_door(edit self, given: notices.AtDoor) {
   expect not door.is_broken
   expect door.built.size.liters >= parcel.label.size.liters
   expect door.built.height is :low or not parcel.label.low_door
-  expect given.locker == parcel.label.locker
+  expect given.locker == parcel.label.locker and @last_stops.get(given.van) == given.locker
   if parcel.place == :door(given.van, given.door) { return }  // The courier asked again.
 
   expect door.parcel is none and parcel.place == :van(given.van)
