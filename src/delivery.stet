@@ -8,6 +8,7 @@ fn Depot.arrive(edit self, van: VanId, locker: LockerId) {
   if not @trips.has(van) { fail Refusal.van_not_out }
   if not @lockers.has(locker) { fail Refusal.unknown_locker }
 
+  @last_stops[van] = locker
   @order_take_outs(van, locker)
   @repeat_doors(van, locker)
   outcomes = @give_doors(van, locker)
@@ -212,7 +213,9 @@ fn Depot.take_out(edit self, van: VanId, id: ParcelId) {
   @lockers[locker].vacate(id, @now)
   @forget(id)
   prove if (old self).records_agree() { @records_agree() }
-  if @trips.has(van) { _ = @give_doors(van, locker) }
+
+  // The report may come late, and a door that's given to a van that has left would stay taken.
+  if @last_stops.get(van) == locker { _ = @give_doors(van, locker) }
 }
 
 // A locker may report the same state many times, and only a change counts.

@@ -29,6 +29,8 @@ pub type Depot {
   parcel_count: Int = 0,
   notice_count: Int = 0,
   new_notices: List<Notice> = [],
+  // Where each van that's out last arrived, if it has made a stop.
+  last_stops: Map<VanId, LockerId> = Map(),
 }
   // Only an arrival or an answer says where a parcel goes, or what it needs.
   claim every method except [handle, add_parcel, take_answer] {
