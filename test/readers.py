@@ -70,4 +70,19 @@ def a_notice_survives_a_log_that_fills_up_in_the_middle_of_it():
     assert numbers_in(open("notices.log")) == [1, 2]
 
 
+def senders_are_served_while_nobody_reads_and_no_notice_is_dropped():
+    with running("stalled", stdout=subprocess.PIPE, stderr=subprocess.PIPE) as worker:
+        # Each of these notices fills the output, and each sender that dies mid-line is logged.
+        for van in "UVW":
+            send("stalled", type="van_departing", van=van * 100_000, liters=0, stops=[])
+        for _ in range(3000):
+            with eventually(lambda: connect("stalled")) as dying:
+                dying.sendall(b'{"ty')
+
+        assert "accepted" in send("stalled", type="time_passed")
+        time.sleep(6)  # The runtime would have given up on an ordinary print by now.
+        assert numbers_in(worker.stdout.readline() for _ in range(3)) == [1, 2, 3]
+
+
 a_notice_survives_a_log_that_fills_up_in_the_middle_of_it()
+senders_are_served_while_nobody_reads_and_no_notice_is_dropped()
