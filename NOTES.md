@@ -43,6 +43,8 @@
 - Someone who has said no isn't asked again about that parcel.
 - An answer's time is when the worker gets it. Deadlines keep running while the worker is stopped.
 - A new `--stay` or `--answer-time` only applies to the waits that begin after it.
+- Senders are served even if nobody reads the worker's output. Notices then wait, and messages on
+  standard error may be dropped.
 - Notices give times in UTC. A replay's times can't go backward, or be before 1970.
 - An event with an unknown field is refused. A wait or a stop is at most 30 days ahead, and the worker
   hangs up on a line of over 1 MiB, counting its newline.

@@ -5,6 +5,7 @@ import format
 import io
 import json
 import net
+import serving
 import streams
 import tasks
 import server/state_machine
@@ -71,6 +72,9 @@ fn serve_until_stopped(folder: Path, policy: Policy) {
 fn serve(folder: Path, policy: Policy) {
   _ = execute(:set_policy(policy))
   was_interrupted = not next_batch().is_empty()
+
+  // From here on, a log line that isn't read in time is dropped, so that it can't hold up senders.
+  _serving = serving.begin()
   listener = net.listen_at(socket_in(folder))
   _ = tasks.all(
     () => tasks.workers(() => listener.next_client(), serve_sender),
