@@ -1,4 +1,4 @@
-import ./story { Story, about, arrives, departs, door, locker, parcel, returns }
+import ./story { Story, about, arrives, departs, door, locker, parcel, returns, takes_out }
 
 test "30 hours without a van is a delay, which is reported once" {
   var day = Story([locker("A", "S"), parcel("P1", "A")])
@@ -51,6 +51,41 @@ test "nor is one whose courier leaves an expired parcel in the way" {
   _ = day.wait(48h)
   for event in [parcel("P2", "A"), departs("W", "A"), arrives("W", "A")] { _ = day.tell(event) }
   expect day.wait(48h) == "delayed P2 A door_not_emptied"
+}
+
+// Van V's courier has just been told that P1 gets door 1 once OLD is out.
+fn pending() -> Story {
+  var day = Story([locker("A", "S S")])
+  day.deliver("OLD", "A")
+  _ = day.wait(48h)
+  for event in [parcel("P1", "A"), departs("V", "A"), parcel("P2", "A"), departs("W", "A")] {
+    _ = day.tell(event)
+  }
+
+  _ = day.tell(:door_broken(door("A", 2)))
+  expect day.tell(arrives("V", "A")) == "take_out V OLD A 1; door_pending V P1 A 1"
+  day
+}
+
+test "an expired parcel isn't blamed once its recipient has picked it up" {
+  var day = pending()
+  for event in [returns("W"), :picked_up(about("OLD"))] { _ = day.tell(event) }
+  expect day.wait(1h) == "delayed P1 A door_not_asked_for"
+  expect day.tell(arrives("V", "A")) == "door_assigned V P1 A 1"
+}
+
+test "or once another courier has taken it out and filled its door" {
+  var day = pending()
+  _ = day.tell(arrives("W", "A"))
+  expect day.tell(takes_out("W", "OLD")) == "door_assigned W P2 A 1"
+  _ = day.tell(:deposited(about("P2")))
+  expect day.wait(1h) == "delayed P1 A locker_full"
+}
+
+test "or once its door has broken" {
+  var day = pending()
+  for event in [returns("W"), :door_broken(door("A", 1))] { _ = day.tell(event) }
+  expect day.wait(1h) == "delayed P1 A doors_broken"
 }
 
 test "what fell due in a long wait is dated when it fell due" {
