@@ -138,8 +138,34 @@ fn Auditor.note_notice(edit self, notice: Notice) {
     }
     :door_pending(next) => { expect @can_be_cleared(@doors[(next.locker, next.door)]) }
     :report(report) => { expect report.line == @line_of(report.locker) }
-    :delayed(_) => {}
+    :delayed(delay) => { expect @is_true(delay) }
   }
+}
+
+// Whether things stand as README.md says of that reason.
+fn Auditor.is_true(self, delay: notices.Delay) -> Bool {
+  parcel = @parcels[delay.parcel]
+  suitable = @doors.filter_map(((locker, _), door) => {
+    if locker == delay.locker and would_suit(door, parcel.label) { some(door) } else { none }
+  })
+
+  working = suitable.filter(door => not door.is_broken)
+  has_rival = @line_of(delay.locker).size > 1
+  delay.locker == parcel.label.locker and match delay.reason {
+    :locker_full =>
+      not working.is_empty() and (has_rival or working.all(door => door.parcel is not none))
+    :doors_broken => working.is_empty() and not suitable.is_empty()
+    :no_suitable_door => suitable.is_empty()
+    :no_van | :van_full | :brought_back => parcel.place is :depot
+    :van_late | :not_deposited => parcel.place is :van(_)
+    :door_not_emptied => parcel.place is :van(_) and working.any(door => @can_be_cleared(door))
+    :deposit_unconfirmed => parcel.place is :door(_, _) and not parcel.is_deposited
+    :own_door_broken => @is_shut_in(delay.parcel)
+  }
+}
+
+fn would_suit(door: SeenDoor, label: NewParcel) -> Bool {
+  door.built.size.liters >= label.size.liters and (door.built.height is :low or not label.low_door)
 }
 
 fn Auditor.is_shut_in(self, id: ParcelId) -> Bool {
@@ -171,9 +197,7 @@ fn Auditor.check_deadlines(self, now: Moment) {
 fn Auditor.check_door(edit self, given: notices.AtDoor) {
   edit door = @doors[(given.locker, given.door)]
   edit parcel = @parcels[given.parcel]
-  expect not door.is_broken
-  expect door.built.size.liters >= parcel.label.size.liters
-  expect door.built.height is :low or not parcel.label.low_door
+  expect not door.is_broken and would_suit(door, parcel.label)
   expect given.locker == parcel.label.locker and @last_stops.get(given.van) == given.locker
   if parcel.place == :door(given.van, given.door) { return }  // The courier asked again.
 
