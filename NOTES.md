@@ -30,6 +30,7 @@
 - If a van's parcels can't all have doors, those first in the locker's line get them.
 - A door that a courier was given stays taken until a report says that it's empty, however long that is.
 - If a door won't open, the courier sends `door_broken`, `not_deposited` and `van_arrived` for another.
+- `door_pending` keeps no door, so another van's courier may empty that one and get it first.
 - A `taken_out` only leads to new doors if that locker is where its van last arrived on this trip.
 - A courier who asks again is only told of the doors that were given on this trip.
 - A stay doesn't expire behind a broken door, and starts afresh at the repair. One that had already

@@ -159,6 +159,7 @@ fn Auditor.is_true(self, delay: notices.Delay) -> Bool {
     :no_van | :van_full | :brought_back => parcel.place is :depot
     :van_late | :not_deposited => parcel.place is :van(_)
     :door_not_emptied => parcel.place is :van(_) and working.any(door => @can_be_cleared(door))
+    :door_not_asked_for => parcel.place is :van(_) and working.any(door => door.parcel is none)
     :deposit_unconfirmed => parcel.place is :door(_, _) and not parcel.is_deposited
     :own_door_broken => @is_shut_in(delay.parcel)
   }

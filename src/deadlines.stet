@@ -55,5 +55,17 @@ fn Depot.expect_progress(edit self, id: ParcelId, wait: Duration, or_report: Rea
 }
 
 fn Depot.check_progress(edit self, id: ParcelId) {
-  if @parcels[id].overdue is some(overdue) and overdue.at <= @now { @delay(id, overdue.reason) }
+  overdue = @parcels[id].overdue else return
+  if overdue.at > @now { return }
+
+  reason = if overdue.reason is :door_not_emptied { @why_still_pending(id) } else { overdue.reason }
+  @delay(id, reason)
+}
+
+// The expired parcel that it was waiting for may have gone some other way than by its courier.
+fn Depot.why_still_pending(self, id: ParcelId) -> Reason {
+  parcel = @parcels[id]
+  suitable = @lockers[parcel.destination].doors.filter(door => door.kind.suits(parcel.need))
+  if suitable.any(door => door.awaits_take_out()) { return :door_not_emptied }
+  if suitable.any(door => door.is_free()) { :door_not_asked_for } else { @why_no_room(id) }
 }

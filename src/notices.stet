@@ -67,6 +67,7 @@ pub type Reason =
   | brought_back
   | deposit_unconfirmed  // The courier had a door for it, and hasn't said whether it's in.
   | own_door_broken
+  | door_not_asked_for  // A door has come free since its courier last asked for one.
 
 pub fn as_lines(notices: [Notice]) -> Text {
   var lines = ""
