@@ -32,6 +32,15 @@ test "a van that's an hour late is a delay, and so is an hour without word of a 
   expect day.wait(1m) == "delayed P1 A deposit_unconfirmed"
 }
 
+test "that hour starts again when a reserved door is repaired" {
+  var day = Story([locker("A", "S"), parcel("P1", "A"), departs("V", "A"), arrives("V", "A")])
+  expect day.tell(:door_broken(door("A", 1))) == "delayed P1 A own_door_broken"
+  expect day.wait(each(5m, 5h)) == ""
+  expect day.tell(:door_repaired(door("A", 1))) == ""
+  expect day.wait(59m) == ""
+  expect day.wait(1m) == "delayed P1 A deposit_unconfirmed"
+}
+
 test "a van with a long way to go isn't late until an hour after it's due" {
   var day = Story([locker("A", "S"), parcel("P1", "A"), departs("V", "A", minutes: 40 * 60)])
   expect day.wait(41h - 1m) == ""
