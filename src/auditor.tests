@@ -19,6 +19,7 @@ data SeenParcel {
   is_deposited: Bool = false,
   stay_ends: Moment? = none,
   is_expired: Bool = false,
+  news_due: Moment? = none,  // By then it has to have moved on, or been reported as delayed.
 }
 
 pub type Auditor {
@@ -40,7 +41,11 @@ pub fn Auditor.follow(edit self, event: Event, now: Moment, told: [Notice]) {
   @just_placed.clear()
   @note_event(event, now, told)
   for notice in told { @note_notice(notice) }
-  if event is :van_departing(route) { @check_left_behind(route, told) }
+  if event is :van_departing(route) {
+    @note_due_times(route, now)
+    @check_left_behind(route, told)
+  }
+
   if event is :van_arrived(visit) { @check_visit(visit, told) }
   @check_deadlines(now)
 }
@@ -53,7 +58,7 @@ fn Auditor.note_event(edit self, event: Event, now: Moment, told: [Notice]) {
     }
     :parcel_arrived(label) => {
       expect not @parcels.has(label.parcel)
-      @parcels[label.parcel] = SeenParcel { label, joined: @steps }
+      @parcels[label.parcel] = SeenParcel { label, joined: @steps, news_due: now + 30h }
     }
     :answered(answer) => {
       edit parcel = @parcels[answer.parcel]
@@ -64,7 +69,10 @@ fn Auditor.note_event(edit self, event: Event, now: Moment, told: [Notice]) {
         @redirected += 1
       }
     }
-    :deposited(about) => @parcels[about.parcel].is_deposited = true
+    :deposited(about) => {
+      edit parcel = @parcels[about.parcel]
+      (parcel.is_deposited, parcel.news_due) = (true, none)
+    }
     :not_deposited(about) => {
       van = @empty_door_of(about.parcel)
       is_back = reason_for(about.parcel, told) == :brought_back
@@ -79,10 +87,25 @@ fn Auditor.note_event(edit self, event: Event, now: Moment, told: [Notice]) {
       @parcels[id].place = :depot
     }
     :door_broken(about) => @doors[(about.locker, about.door)].is_broken = true
-    :door_repaired(about) => @doors[(about.locker, about.door)].is_broken = false
+    :door_repaired(about) => {
+      edit door = @doors[(about.locker, about.door)]
+      if door.is_broken and door.parcel is some(id) and not @parcels[id].is_deposited {
+        @parcels[id].news_due = now + 1h
+      }
+
+      door.is_broken = false
+    }
     :van_departing(route) => { _ = @last_stops.swap_remove(route.van) }
     :van_arrived(visit) => @last_stops[visit.van] = visit.locker
     :report_asked(_) | :time_passed => {}
+  }
+}
+
+fn Auditor.note_due_times(edit self, route: events.Route, now: Moment) {
+  for id in @parcels.keys() {
+    edit parcel = @parcels[id]
+    stop = route.stops.first_where(each => each.locker == parcel.label.locker) else continue
+    if parcel.place == :van(route.van) { parcel.news_due = now + 1m * stop.minutes + 1h }
   }
 }
 
@@ -108,7 +131,7 @@ fn Auditor.note_notice(edit self, notice: Notice) {
         @parcels[id].place = :van(list.van)
       }
     }
-    :door_assigned(given) => @check_door(given)
+    :door_assigned(given) => @check_door(given, notice.at)
     :offer(asked) => {
       expect @parcels[asked.parcel].offer is none and @parcels[asked.parcel].place == :depot
       expect asked.deadline == notice.at + @policy.answer_time
@@ -136,9 +159,17 @@ fn Auditor.note_notice(edit self, notice: Notice) {
       door = @doors[(order.locker, order.door)]
       expect door.parcel == order.parcel and @can_be_cleared(door)
     }
-    :door_pending(next) => { expect @can_be_cleared(@doors[(next.locker, next.door)]) }
+    :door_pending(next) => {
+      expect @can_be_cleared(@doors[(next.locker, next.door)])
+      @parcels[next.parcel].news_due = notice.at + 1h
+    }
     :report(report) => { expect report.line == @line_of(report.locker) }
-    :delayed(delay) => { expect @is_true(delay) }
+    :delayed(delay) => {
+      expect @is_true(delay)
+      edit parcel = @parcels[delay.parcel]
+      awaits_van = parcel.place is :depot and delay.reason is not :no_van
+      parcel.news_due = if awaits_van { some(notice.at + 30h) } else { none }
+    }
   }
 }
 
@@ -191,11 +222,12 @@ fn Auditor.line_of(self, locker: LockerId) -> List<ParcelId> {
 fn Auditor.check_deadlines(self, now: Moment) {
   for id, parcel in @parcels {
     if parcel.offer is some(offer) { expect now < offer.deadline }
+    if parcel.news_due is some(due) { expect now < due }
     if parcel.stay_ends is some(end) and end <= now { expect parcel.is_expired or @is_shut_in(id) }
   }
 }
 
-fn Auditor.check_door(edit self, given: notices.AtDoor) {
+fn Auditor.check_door(edit self, given: notices.AtDoor, now: Moment) {
   edit door = @doors[(given.locker, given.door)]
   edit parcel = @parcels[given.parcel]
   expect not door.is_broken and would_suit(door, parcel.label)
@@ -205,6 +237,7 @@ fn Auditor.check_door(edit self, given: notices.AtDoor) {
   expect door.parcel is none and parcel.place == :van(given.van)
   door.parcel = given.parcel
   parcel.place = :door(given.van, given.door)
+  parcel.news_due = now + 1h
   @just_placed.push(parcel)
   @doors_given += 1
 }
