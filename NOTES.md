@@ -35,6 +35,7 @@
 - A courier who asks again is only told of the doors that were given on this trip.
 - A stay doesn't expire behind a broken door, and starts afresh at the repair. One that had already
   expired stays expired, and no courier is sent for its parcel until the repair.
+- If a door is repaired while it's kept for a parcel, the courier's hour to confirm starts afresh.
 - An expired parcel can still be picked up until it's taken out.
 - A parcel is forgotten once it's picked up, taken out or recalled, and its id may then be used again.
 - A recipient is first asked as their parcel reaches the depot, if no room is expected for it.

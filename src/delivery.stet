@@ -230,5 +230,7 @@ fn Depot.set_broken(edit self, about: events.AboutDoor, is_broken: Bool) {
     @delay(inside.parcel, :own_door_broken)
   } else if inside.stay is :until(_) {
     @start_stay(inside.parcel)
+  } else if inside.stay is :reserved {
+    @expect_progress(inside.parcel, courier_slack, or_report: :deposit_unconfirmed)
   }
 }
