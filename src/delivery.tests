@@ -97,6 +97,19 @@ test "an expired parcel's door goes to the next parcel once the courier has empt
   expect day.tell(takes_out("V", "P1")) == "door_assigned V P2 A 1"
 }
 
+test "a courier isn't kept waiting while a door just like that one is free for a later parcel" {
+  var day = Story([locker("A", "S_ S_")])
+  day.deliver("O1 O2", "A")
+  _ = day.wait(48h)
+  for event in [parcel("P1", "A"), departs("V", "A"), parcel("LOW", "A", "S_")] {
+    _ = day.tell(event)
+  }
+
+  told = day.tell(arrives("V", "A"))
+  named = if told.ends_with("door_pending V P1 A 1") { 1 } else { 2 }
+  expect day.tell(takes_out("V", "O{named}")) == "door_assigned V P1 A {named}"
+}
+
 test "a take-out that's reported late gives no door to a van that isn't there" {
   var day = in_the_locker()
   _ = day.wait(48h)
