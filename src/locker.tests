@@ -39,6 +39,35 @@ test "a parcel gets a door if any arrangement has one for it and those before it
   expect locker.doors.count(door => not door.is_free()) == placed.count(is_placed => is_placed)
 }
 
+// True means that a parcel has expired.
+type MixedDoors = List<(DoorKind, Bool)> where it.size <= 6
+
+test "a parcel waits only if no door like that one is free, and gets it once it's empty" (
+  mixed: MixedDoors,
+  needs: FewNeeds,
+  later: FewNeeds,
+) {
+  var locker = locker_of(mixed.map(((kind, _)) => kind))
+  for index, (_, is_expired) in mixed {
+    if not is_expired { continue }
+    locker.doors[index].reserve(ParcelId("OLD{index}"), small)
+    locker.set_stay(ParcelId("OLD{index}"), :expired, morning)
+  }
+
+  var aboard = parcels_of(needs), placements = locker.assign(aboard, later)
+  expect placements.map(placement => placement is not :no_room)
+    == matching.first_come_first_served(needs, locker.doors.map(door => door.kind))
+
+  while placements.first_where(each => each is :after_take_out(_)) is some(:after_take_out(index)) {
+    expect not locker.doors.any(door => door.is_free() and door.kind == locker.doors[index].kind)
+
+    locker.vacate(ParcelId("OLD{index}"), morning)
+    aboard.retain(parcel => not locker.doors.any(door => door.holds(parcel.id)))
+    placements = locker.assign(aboard, later)
+    expect placements.filter(placement => placement is :door(_)) == [:door(index)]
+  }
+}
+
 test "the smallest door goes first, and a high one before a low one" {
   var locker = locker_of([large_high, small_low, small_high])
   expect locker.assign(parcels_of([small; 4]), []) == [:door(2), :door(1), :door(0), :no_room]
