@@ -25,8 +25,10 @@
 - Until a locker has a history, 6% of its parcels are expected to go in each hour from 7:00 to 22:00
   Polish time, and 0.5% in each other hour. Weekdays and weekends aren't told apart.
 - Parcels take 20, 47 or 100 liters of a van, and the oldest go first. Expired parcels take none.
-- A parcel gets the smallest door that leaves room for the others, and a high one before a low one.
-  The others are those on its own van, then those on other vans, and then those at the depot.
+- Doors are planned for a van's parcels, then those on other vans, and then those at the depot. Of
+  the parcels that there's room for, those that need a low door choose first, even if they're still
+  to come. Each takes the smallest door left, and a high one before a low one.
+- Among doors of one size and height, the courier who's there gets the empty ones.
 - If a van's parcels can't all have doors, those first in the locker's line get them.
 - A door that a courier was given stays taken until a report says that it's empty, however long that is.
 - If a door won't open, the courier sends `door_broken`, `not_deposited` and `van_arrived` for another.

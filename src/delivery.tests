@@ -105,9 +105,8 @@ test "a courier isn't kept waiting while a door just like that one is free for a
     _ = day.tell(event)
   }
 
-  told = day.tell(arrives("V", "A"))
-  named = if told.ends_with("door_pending V P1 A 1") { 1 } else { 2 }
-  expect day.tell(takes_out("V", "O{named}")) == "door_assigned V P1 A {named}"
+  expect day.tell(arrives("V", "A")).ends_with("door_pending V P1 A 1")
+  expect day.tell(takes_out("V", "O1")) == "door_assigned V P1 A 1"
 }
 
 test "a take-out that's reported late gives no door to a van that isn't there" {

@@ -98,7 +98,7 @@ fn Locker.recount(edit self, now: Moment) {
 pub fn Locker.forecast(self, now: Moment, arrival: Moment) -> List<DoorKind> {
   var expected = List<DoorKind>(), uncertain = Map<DoorKind, Int>()
   for door in @doors {
-    if door.is_free() or door.awaits_take_out() or door.runs_out_by(arrival) {
+    if is_usable(door) or door.runs_out_by(arrival) {
       expected.push(door.kind)
     } else if door.awaits_pickup() {
       uncertain.increment(door.kind)
@@ -198,29 +198,27 @@ fn Locker.place(edit self, parcel: Parcel, index: Size) -> Placement {
   :door(door.number)
 }
 
-// Chooses a different door for each need that there's room for. Giving each the smallest door left
-// always works out, provided that those who need low doors choose first.
+// Chooses a different door for each need that there's room for. Among doors of one kind, the
+// earlier needs get those that are empty already.
 fn plan(doors: [Door], needs: [Need]) -> List<Size?> {
   claim is_suitable(result, doors, needs)
 
-  var open = doors.map(door => door.is_free() or door.awaits_take_out())
-  var room = Room.new(doors.filter_map(door => {
-    if door.is_free() or door.awaits_take_out() { some(door.kind) } else { none }
-  }))
+  var open = doors.map(door => is_usable(door))
+  kinds = choose_kinds(doors.filter(door => is_usable(door)).map(door => door.kind), needs)
 
-  admitted = needs.map(need => room.admit(need))
   var planned = List<Size?>.filled(needs.size, none)
-  for wants_low in [true, false] {
-    for at, need in needs {
-      if not admitted[at] or need.wants_low != wants_low { continue }
-      index = best_door(doors, open, need) else panic("Room keeps a door for each need it admits")
-      open[index] = false
-      planned[at] = index
-    }
+  for at, chosen in kinds {
+    kind = chosen else continue
+    index = best_door(doors, open, kind) else panic("each kind was taken from an open door")
+    open[index] = false
+    planned[at] = index
   }
 
   planned
 }
+
+// Whether a courier could fill it now, if need be after emptying it.
+fn is_usable(door: Door) -> Bool { door.is_free() or door.awaits_take_out() }
 
 spec fn is_suitable(planned: [Size?], doors: [Door], needs: [Need]) -> Bool {
   planned.size == needs.size and every at, choice in planned {
@@ -228,20 +226,37 @@ spec fn is_suitable(planned: [Size?], doors: [Door], needs: [Need]) -> Bool {
   }
 }
 
-fn best_door(doors: [Door], open: [Bool], need: Need) -> Size? {
-  claim if result is some(index) { index < doors.size and doors[index].kind.suits(need) }
+// Giving each need the smallest door left, and a high one before a low one, always works out,
+// provided that those who need low doors choose first.
+fn choose_kinds(open: [DoorKind], needs: [Need]) -> List<DoorKind?> {
+  claim result.size == needs.size and every at, chosen in result {
+    if chosen is some(kind) { kind.suits(needs[at]) }
+  }
+
+  var room = Room.new(open), left = open.sorted_by(kind => (Int(kind.size), kind.height is :low))
+  admitted = needs.map(need => room.admit(need))
+  var kinds = List<DoorKind?>.filled(needs.size, none)
+  for wants_low in [true, false] {
+    for at, need in needs {
+      if not admitted[at] or need.wants_low != wants_low { continue }
+      best = left.find_where(kind => kind.suits(need)) else panic("Room keeps a door for each need")
+      kinds[at] = left.remove(best)
+    }
+  }
+
+  kinds
+}
+
+// The first open door of that kind, and an empty one if there is one.
+fn best_door(doors: [Door], open: [Bool], kind: DoorKind) -> Size? {
+  claim if result is some(index) { index < doors.size and doors[index].kind == kind }
 
   var best: Size? = none
   for index, door in doors {
-    if not open[index] or not door.kind.suits(need) { continue }
-    if best is some(other) and preference(doors[other]) <= preference(door) { continue }
-    best = index
+    if not open[index] or door.kind != kind { continue }
+    if door.is_free() { return index }
+    if best is none { best = index }
   }
 
   best
-}
-
-// Lower is better: small before large, then high before low, then free before expired.
-fn preference(door: Door) -> (Int, Bool, Bool) {
-  (Int(door.kind.size), door.kind.height is :low, not door.is_free())
 }
