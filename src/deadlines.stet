@@ -11,6 +11,8 @@ const courier_slack = 1h
 // Moves the clock. Whatever fell due on the way happens at its own time, so the outcome doesn't
 // depend on how often this is called.
 pub fn Depot.advance(edit self, now: Moment) {
+  claim @now == now  // An answer's deadline is held against this.
+
   while @has_alarm_by(now) {
     (moment, id) = @alarms.pop_first() else panic("there's an alarm")
     @now = moment

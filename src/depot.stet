@@ -117,6 +117,14 @@ spec fn is_as_agreed(parcel: Parcel, before: Parcel?, answer: events.Answer, now
     and parcel.need == was.need
 }
 
+spec fn are_as_described(doors: [Door], described: [events.NewDoor]) -> Bool {
+  doors.size == described.size and every at, door in doors {
+    door.number == described[at].door
+      and door.kind.size == described[at].size
+      and door.kind.height == described[at].height
+  }
+}
+
 // Whether an event says that this parcel has gone, from a place where it could have.
 spec fn Depot.lets_go(self, id: ParcelId, event: Event) -> Bool {
   parcel = @parcels.get(id) else return false
@@ -163,6 +171,11 @@ pub fn Depot.handle(edit self, event: Event) {
   claim if event is :parcel_arrived(label) {
     succeeds == ((old @lockers).has(label.locker) and not (old @parcels).has(label.parcel))
       and (fails or @parcels.has(label.parcel))
+  }
+
+  // A new locker is recorded with the doors that it was said to have.
+  claim if succeeds and event is :locker_added(new) {
+    @lockers.get(new.locker) is some(locker) and are_as_described(locker.doors, new.doors)
   }
 
   // The stops and doors that people are sent to are the ones in the records.

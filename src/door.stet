@@ -20,6 +20,8 @@ pub type Door {
   claim if @occupant is some(inside) { inside.need.size.liters <= @kind.size.liters }
   // Someone who asked for a low door never has a high one.
   claim if @occupant is some(inside) and inside.need.wants_low { @kind.height is :low }
+  // It stays as it was built.
+  claim every method { @number == old @number and @kind == old @kind }
   // A compartment only gets a parcel while it's empty and working.
   claim every method {
     if @occupant is some(inside) and not (old self).holds(inside.parcel) {
