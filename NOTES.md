@@ -9,6 +9,17 @@
   hour, even at night.
 - **Do lockers change?** One can't yet be moved, enlarged or removed. To close one, report its doors
   as broken.
+- **Should closing a locker prompt offers?** For now, those already waiting for it are only asked when
+  a van leaves for it. If vans stop going there, they're never asked, and the depot gets one `no_van`.
+  An open offer of that locker can still be accepted, too.
+- **Who keeps the notices through a power cut?** The worker forgets one once it's printed, and a plain
+  log file may lose its last lines. It could instead keep each until its reader confirms it.
+- **Should deadlines stop during an outage?** They run while the worker or its reader is down, so an
+  offer or a stay can end before its recipient has been told of it.
+- **Should a parcel take a larger empty door, and not wait for an expired parcel's?** For now it waits,
+  to save the larger door, and comes back if the courier doesn't empty that one.
+- **Should a door that nobody confirms be released?** For now it stays taken, and its parcel is left
+  off later vans, until someone sends `deposited` or `not_deposited`. The depot isn't reminded.
 
 ## Rules that must always hold
 1. My parcel is only given a compartment that is empty and working, and that it fits.
