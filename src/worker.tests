@@ -9,8 +9,8 @@ with scenarios
 
 fn with_machine(scene: fn()) { scenarios.run(main.main, autostart: false, scene) }
 
-fn start_worker() -> HostProcess {
-  process = start_command("run data --answer-time 20s")
+fn start_worker(options: Str = "") -> HostProcess {
+  process = start_command("run data --answer-time 20s {options}")
   wait(1s)
   process
 }
@@ -198,6 +198,25 @@ test "wherever the output was cut off, the next worker's makes it a log with eve
       found = readable(attempted[..cut] + second.stdout())
       expect told.all(notice => found.has(notice))
     }
+  })
+}
+
+fn start_logging() -> HostProcess { start_worker("--log notices.log") }
+
+fn log_text() -> Text {
+  (scenarios.read_file_bytes("notices.log") else panic("there's no log")).utf8_lossy()
+}
+
+test "with --log, a power cut doesn't take the notice that a parcel is ready" {
+  with_machine(() => {
+    process = start_logging()
+    _ = send([locker("A", "S"), parcel("P1", "A"), departs("V", "A"), arrives("V", "A")])
+    expect send([Event.deposited(story.about("P1"))]).exit_code == 0
+    wait(1s)
+    power_loss()
+
+    expect readable(log_text()).last()?.news.value is some(:ready(_))
+    expect process.stdout() == ""
   })
 }
 
