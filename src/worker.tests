@@ -220,6 +220,55 @@ test "with --log, a power cut doesn't take the notice that a parcel is ready" {
   })
 }
 
+// Each of these events leads to a notice, once P1 is waiting for A.
+fn delivery() -> List<Event> {
+  [departs("V", "A"), arrives("V", "A"), :deposited(story.about("P1"))]
+}
+
+fn notices_in(sent: CommandResult) -> List<Notice> {
+  sent.stdout.lines().flat_map(line => {
+    if json.try_decode<Reply>(line) is some(:accepted(reply)) { copy reply.notices } else { [] }
+  })
+}
+
+// Has another worker write what's left, and then cuts the power, so that only what's safe counts.
+fn expect_in_log(confirmed: [Notice]) {
+  _ = start_logging()
+  power_loss()
+
+  logged = readable(log_text())
+  expect confirmed.all(notice => logged.has(notice))
+  expect logged.all(one => logged.all(other => one.number != other.number or one == other))
+}
+
+test "whatever fails, from the worker's start on, the log gets every confirmed notice" {
+  with_machine(() => {
+    confirmed = simulate(() => {
+      _ = start_logging()
+      sent = send([locker("A", "S"), parcel("P1", "A")] + delivery())
+      wait(100ms)
+      notices_in(sent)
+    })
+
+    if each(false, true) { scenarios.kill() } else { power_loss() }
+    expect_in_log(confirmed)
+  })
+}
+
+test "nor is one lost, whichever sync is the first to fail" {
+  with_machine(() => {
+    _ = start_logging()
+    _ = send([locker("A", "S"), parcel("P1", "A")])
+    scenarios.set_disk_fault(:error_after(each(0..12)), optional: true)
+    confirmed = notices_in(send(delivery()))
+    wait(1s)
+
+    scenarios.kill()
+    scenarios.set_disk_fault(:ok)
+    expect_in_log(confirmed)
+  })
+}
+
 test "a sender needs a worker, and a folder can have only one" {
   with_machine(() => {
     expect send([yes()]).exit_code == 2
