@@ -12,8 +12,6 @@
 - **Should closing a locker prompt offers?** For now, those already waiting for it are only asked when
   a van leaves for it. If vans stop going there, they're never asked, and the depot gets one `no_van`.
   An open offer of that locker can still be accepted, too.
-- **Who keeps the notices through a power cut?** The worker forgets one once it's printed, and a plain
-  log file may lose its last lines. It could instead keep each until its reader confirms it.
 - **Should deadlines stop during an outage?** They run while the worker or its reader is down, so an
   offer or a stay can end before its recipient has been told of it.
 - **Should a parcel take a larger empty door, and not wait for an expired parcel's?** For now it waits,
@@ -29,6 +27,7 @@
 5. If a van leaves without my parcel, or brings it back, the depot is told why.
 6. A parcel that joined my locker's line after mine isn't loaded into the room that mine needs.
 7. What the worker has confirmed survives a crash, and so does every notice that follows from it.
+   With `--log`, each of those ends up whole in the log, whenever the power fails.
 
 ## Other rules
 - A van is loaded for the doors that are expected to be free when it's due, less what other vans are
@@ -60,6 +59,10 @@
 - A new `--stay` or `--answer-time` only applies to the waits that begin after it.
 - Senders are served even if nobody reads the worker's output. Notices then wait, and messages on
   standard error may be dropped.
+- The log has to be a regular file, so /dev/null or a pipe is refused. If it's a link, create the file
+  that it leads to beforehand, since a new name isn't synced through a link.
+- The log is opened and locked for each batch, so it can be rotated by renaming it. Notices wait while
+  another program holds a lock on it.
 - Notices give times in UTC. A replay's times can't go backward, or be before 1970.
 - An event with an unknown field is refused. A wait or a stop is at most 30 days ahead, and the worker
   hangs up on a line of over 1 MiB, counting its newline.

@@ -6,4 +6,4 @@ limits src/main.stet
   may read $BACKUP_SENT
   may connect to $1
   may listen on $1
-  may edit $1
+  may edit $1, $--log

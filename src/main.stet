@@ -10,17 +10,22 @@ import ./worker
 data Options { command: Command }
 
 type Command =
-  | run(folder: cli.File, Policy)  // start the worker, which prints the notices
+  | run(folder: cli.File, Output, Policy)  // start the worker, which prints or logs the notices
   | send(folder: cli.File)  // pass it the events on standard input, and print its replies
   | replay(file: cli.FileOrDash, Policy)  // play a file of timed events, with no worker
 
+data Output {
+  log: cli.File?,  // add the notices to this file and sync it, instead of printing them
+}
+
 Options is cli.Cli { command as "COMMAND" }
+Output is cli.Cli { log as "--log FILE" }
 
 // Returns false if an event that it was given was refused.
 fn run(command: Command) -> Bool {
   match command {
-    :run(folder, policy) => {
-      worker.run(folder.path(), policy)
+    :run(folder, output, policy) => {
+      worker.run(folder.path(), output.log?.path(), policy)
       true
     }
     :send(folder) => sender.run(worker.socket_in(folder.path()))

@@ -29,8 +29,9 @@ shared port Engine = state_machine.Machine<Desk, Command, Query, Reply, NoRefusa
 
 pub fn socket_in(folder: Path) -> Path { "{folder}/socket" }
 
-// Works until SIGTERM or Ctrl-C, or fails if it can't go on saving or printing.
-pub fn run(folder: Path, policy: Policy) {
+// Works until SIGTERM or Ctrl-C, or fails if it can't go on saving or printing. The notices go
+// to `log`, or to standard output if there's none.
+pub fn run(folder: Path, log: Path?, policy: Policy) {
   // Whoever can reach the socket can answer for any recipient.
   io.make_private_folders(folder)
   _lock = io.lock("{folder}/lock", 0s) catch io.Error { reason: :busy, .. } {
@@ -44,7 +45,7 @@ pub fn run(folder: Path, policy: Policy) {
       () => Desk.new(),
       execute: (edit state, command) => state.execute(command),
       look_up: look_up,
-      serve: () => serve_until_stopped(folder, policy),
+      serve: () => serve_until_stopped(folder, log, policy),
     )
   }
 }
@@ -60,16 +61,16 @@ fn execute(take command: Command) -> Reply {
   state_machine.execute(Engine, command) catch NoRefusal(_) { panic("nothing fails with this") }
 }
 
-fn serve_until_stopped(folder: Path, policy: Policy) {
+fn serve_until_stopped(folder: Path, log: Path?, policy: Policy) {
   tasks.cancel_when(
-    () => serve(folder, policy) catch e {
+    () => serve(folder, log, policy) catch e {
       if not tasks.is_canceled() { fail e }
     },
     () => { _ = Signal.wait_for_term() },
   )
 }
 
-fn serve(folder: Path, policy: Policy) {
+fn serve(folder: Path, log: Path?, policy: Policy) {
   _ = execute(:set_policy(policy))
   was_interrupted = not next_batch().is_empty()
 
@@ -79,7 +80,7 @@ fn serve(folder: Path, policy: Policy) {
   _ = tasks.all(
     () => tasks.workers(() => listener.next_client(), serve_sender),
     () => keep_deadlines(),
-    () => print_notices(was_interrupted),
+    () => print_notices(log, was_interrupted),
   )
 }
 
@@ -111,15 +112,29 @@ fn keep_deadlines() {
 }
 
 // A notice is marked only once it has been written, so a crash can repeat one but can't lose it.
-fn print_notices(was_interrupted: Bool) {
-  // The last worker may have left part of a line, which would spoil the first notice after it.
-  if was_interrupted { print("\n") }
+fn print_notices(log: Path?, was_interrupted: Bool) {
+  // With a log, a notice is only marked once the batch that it came in has been added and synced.
+  claim before execute(command) {
+    if log is not none and command is :mark_printed(up_to) {
+      last next_batch returned batch
+        and batch.last()?.number == up_to
+        and io.append_lines(lines: notices.as_lines(batch).bytes) returned _
+    }
+  }
+
+  if log is some(file) {
+    open_log(file) catch e { fail error.other("can't open the log: {e}") }
+  } else if was_interrupted {
+    // The last worker may have left part of a line, which would spoil the first notice after it.
+    print("\n")
+  }
 
   while not tasks.is_canceled() {
     state_machine.on_change().watch(changes => {
       batch = next_batch()
       if batch.last() is some(last) {
-        print(notices.as_lines(batch))
+        lines = notices.as_lines(batch)
+        if log is some(file) { add_to_log(file, lines) } else { print(lines) }
         _ = as_cleanup(() => execute(:mark_printed(last.number)))
       } else {
         _ = changes.wait()
@@ -131,6 +146,18 @@ fn print_notices(was_interrupted: Bool) {
 fn next_batch() -> List<Notice> {
   :unprinted(batch) = state_machine.look_up(Engine, :unprinted) else panic("that was the query")
   batch
+}
+
+// Creates the log if it's missing. This refuses a device such as /dev/null, which `append_lines`
+// would accept without syncing it.
+fn open_log(file: Path) {
+  var turn = io.open_appender(file)
+  turn.sync()
+}
+
+// The lines begin after any that was cut short, and are safe on disk when this returns.
+fn add_to_log(file: Path, lines: Str) {
+  io.append_lines(file, lines) catch e { fail error.other("can't log notices: {e}") }
 }
 
 fn print(lines: Str) {

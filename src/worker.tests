@@ -269,6 +269,60 @@ test "nor is one lost, whichever sync is the first to fail" {
   })
 }
 
+test "the log is created at the start, and a clean stop repeats nothing in it" {
+  with_machine(() => {
+    first = start_logging()
+    expect log_text() == ""
+    before = notices_in(send([departs("V", "")]))
+    stop(first)
+
+    second = start_logging()
+    later = notices_in(send([departs("W", "")]))
+    wait(1s)
+    expect log_text() == notices.as_lines(before + later) and readable(log_text()).size == 2
+    expect first.stdout() + second.stdout() == ""
+  })
+}
+
+test "notices go after what the log had, and not onto a line that was cut short" {
+  with_machine(() => {
+    scenarios.write_file("notices.log", "older\ncut sh")
+    _ = start_logging()
+    told = notices_in(send([departs("V", "")]))
+    wait(1s)
+    expect log_text() == "older\ncut sh\n" + notices.as_lines(told)
+  })
+}
+
+test "a log that can't be opened, or isn't on a disk, stops the worker, which keeps the notices" {
+  with_machine(() => {
+    first = start_worker()
+    first.close_output()
+    told = notices_in(send([departs("V", "")]))
+    expect first.wait_for_exit(1m) == 2 and told.size == 1
+
+    refused = run_command("run data --log {each("missing/notices.log", "data", "/dev/null")}")
+    expect refused.exit_code == 2 and refused.stdout == ""
+    expect refused.stderr.starts_with("lockers: can't open the log: ")
+
+    second = start_logging()
+    expect log_text() == notices.as_lines(told) and second.stdout() == ""
+  })
+}
+
+test "so does a log that can't be synced" {
+  with_machine(() => {
+    first = start_logging()
+    scenarios.set_disk_fault(:error_after(1))  // That one saves the event.
+    told = notices_in(send([departs("V", "")]))
+    expect first.wait_for_exit(1m) == 2 and first.stderr().contains("can't log notices")
+
+    scenarios.set_disk_fault(:ok)
+    expect told.size == 1
+    expect_in_log(told)
+  })
+}
+
 test "a sender needs a worker, and a folder can have only one" {
   with_machine(() => {
     expect send([yes()]).exit_code == 2

@@ -9,6 +9,8 @@ import socket
 import subprocess
 import time
 
+FILE_LIMIT = 1 << 20
+
 
 def eventually(attempt):
     for _ in range(300):
@@ -33,8 +35,8 @@ def send(folder, **event):
 
 
 @contextlib.contextmanager
-def running(folder, **options):
-    worker = subprocess.Popen([os.environ["PROGRAM"], "run", folder], **options)
+def running(folder, *arguments, **options):
+    worker = subprocess.Popen([os.environ["PROGRAM"], "run", folder, *arguments], **options)
     try:
         yield worker
     finally:
@@ -50,24 +52,39 @@ def numbers_in(lines):
     return numbers
 
 
+def limit_files():
+    signal.signal(signal.SIGXFSZ, signal.SIG_IGN)
+    resource.setrlimit(resource.RLIMIT_FSIZE, (FILE_LIMIT, FILE_LIMIT))
+
+
 def a_notice_survives_a_log_that_fills_up_in_the_middle_of_it():
-    limit = 1 << 20
-
-    def limit_files():
-        signal.signal(signal.SIGXFSZ, signal.SIG_IGN)
-        resource.setrlimit(resource.RLIMIT_FSIZE, (limit, limit))
-
     with open("notices.log", "ab", buffering=0) as log:
-        log.write(b"." * (limit - 41) + b"\n")
+        log.write(b"." * (FILE_LIMIT - 41) + b"\n")
         with running("full", stdout=log, stderr=subprocess.DEVNULL, preexec_fn=limit_files) as first:
             send("full", type="van_departing", van="V", liters=0, stops=[])
-            assert first.wait(30) == 2 and os.path.getsize("notices.log") == limit
+            assert first.wait(30) == 2 and os.path.getsize("notices.log") == FILE_LIMIT
 
         with running("full", stdout=log):
             send("full", type="van_departing", van="W", liters=0, stops=[])
             eventually(lambda: 2 in numbers_in(open("notices.log")))
 
     assert numbers_in(open("notices.log")) == [1, 2]
+
+
+def so_does_one_that_the_worker_logs_itself():
+    with open("own.log", "wb") as log:
+        log.write(b"." * (FILE_LIMIT - 40))
+    with running("own", "--log", "own.log", stderr=subprocess.DEVNULL, preexec_fn=limit_files) as first:
+        send("own", type="van_departing", van="V", liters=0, stops=[])
+        assert first.wait(30) == 2
+
+    with running("own", "--log", "own.log", stdout=subprocess.PIPE) as second:
+        send("own", type="van_departing", van="W", liters=0, stops=[])
+        eventually(lambda: 2 in numbers_in(open("own.log")))
+        second.terminate()
+        assert second.wait(30) == 0 and second.stdout.read() == b""
+
+    assert numbers_in(open("own.log")) == [1, 2]
 
 
 def senders_are_served_while_nobody_reads_and_no_notice_is_dropped():
@@ -85,4 +102,5 @@ def senders_are_served_while_nobody_reads_and_no_notice_is_dropped():
 
 
 a_notice_survives_a_log_that_fills_up_in_the_middle_of_it()
+so_does_one_that_the_worker_logs_itself()
 senders_are_served_while_nobody_reads_and_no_notice_is_dropped()
