@@ -138,3 +138,96 @@ test "a recalled parcel gives up its offer, and its room at both lockers" {
   expect day.tell(parcel("P3", "B")) == ""
   expect day.tell(departs("V", "A B")) == "loading_list V 20 [A [] B [P3]]"
 }
+
+test "closing a locker asks those who are waiting for it, once its last door has broken" {
+  var day = Story([locker("A", "S S"), locker("B", "S", 334), parcel("P1", "A")])
+  _ = day.wait(1h)
+  expect day.tell(:door_broken(door("A", 1))) == ""
+  _ = day.wait(5m)
+  expect day.tell(:door_broken(door("A", 2))) == "offer P1 A doors_broken B 334 08T09:05Z"
+  _ = day.wait(25m)
+  expect day.tell(answers("P1", "B", true)) == "offer_closed P1 B accepted"
+  expect day.tell(departs("V1", "B")) == "loading_list V1 20 [B [P1]]"
+}
+
+test "it goes down the line once, and the hours without a van run on" {
+  var day = Story([locker("A", "S"), locker("B", "S S S", 334), locker("C", "S", 667)])
+  for event in [parcel("P1", "B"), parcel("P2", "B"), parcel("P3", "A")] { _ = day.tell(event) }
+  expect day.tell(parcel("P4", "A")) == "offer P4 A locker_full B 334 08T08:00Z"
+  _ = day.wait(15m)
+  for number in [1, 2] { expect day.tell(:door_broken(door("B", number))) == "" }
+  expect day.tell(:door_broken(door("B", 3)))
+    == "offer P1 B doors_broken C 333 08T08:15Z; offer_closed P4 B withdrawn"
+
+  expect day.wait(75m) == "offer_closed P1 C no_answer"
+  expect day.tell(:door_broken(door("B", 3))) == ""
+  expect day.wait(30h - 91m) == ""
+  expect day.wait(1m)
+    == "delayed P1 B no_van; delayed P2 B no_van; delayed P3 A no_van; delayed P4 A no_van"
+}
+
+test "an offer of a locker that closes is withdrawn, and the next one has a fresh deadline" {
+  var day =
+    Story([locker("A", "S"), locker("B", "S", 334), locker("C", "S", 667), parcel("P1", "A")])
+  expect day.tell(parcel("P2", "A")) == "offer P2 A locker_full B 334 08T08:00Z"
+  _ = day.wait(10m)
+  expect day.tell(:door_broken(door("B", 1)))
+    == "offer_closed P2 B withdrawn; offer P2 A locker_full C 667 08T08:10Z"
+  expect day.tell(answers("P2", "B", true)) fails Refusal.no_open_offer
+
+  expect day.wait(55m) == ""
+  expect day.tell(answers("P2", "C", true)) == "offer_closed P2 C accepted"
+  expect day.tell(departs("V1", "A B C")) == "loading_list V1 40 [A [P1] B [] C [P2]]"
+}
+
+test "there's no next one if the parcel's own locker has room by then" {
+  var day = asked()
+  for event in [locker("C", "S", 600), :picked_up(about("P1"))] { _ = day.tell(event) }
+  expect day.tell(:door_broken(door("B", 1))) == "offer_closed P2 B withdrawn"
+}
+
+test "only those with no suitable door left are asked, and not again after a no" {
+  var day = Story([
+    locker("A", "S_ M"),
+    locker("B", "M", 334),
+    locker("C", "S_", 667),
+    parcel("P1", "A"),
+    parcel("P2", "A", "S_"),
+  ])
+  expect day.tell(:door_broken(door("A", 1))) == "offer P2 A doors_broken C 667 08T08:00Z"
+  expect day.tell(answers("P2", "C", false)) == "offer_closed P2 C declined"
+  expect day.tell(:door_repaired(door("A", 1))) == ""
+  expect day.tell(:door_broken(door("A", 1))) == ""
+}
+
+test "an occupied door counts as working, and a parcel on a van isn't asked about" {
+  var day = Story([locker("A", "S S S"), locker("B", "S S S", 334)])
+  day.deliver("P1", "A")
+  for event in [parcel("P2", "A"), departs("V2", "A"), parcel("P3", "A")] { _ = day.tell(event) }
+  for number in [3, 2] { expect day.tell(:door_broken(door("A", number))) == "" }
+  expect day.tell(:door_broken(door("A", 1)))
+    == "delayed P1 A own_door_broken; offer P3 A doors_broken B 334 08T08:00Z"
+}
+
+test "nor is one that the door never suited, or one whose offer of another locker is open" {
+  var day = Story([locker("A", "S"), parcel("BIG", "A", "L"), parcel("P1", "A")])
+  _ = day.tell(locker("B", "L L L", 300))
+  expect day.tell(parcel("P2", "A")) == "offer P2 A locker_full B 300 08T08:00Z"
+  expect day.tell(:door_broken(door("A", 1))) == "offer P1 A doors_broken B 300 08T08:00Z"
+}
+
+test "each parcel is finished with before the next, in the order of the closed locker's line" {
+  var day = Story([locker("A", ""), locker("B", "L L L", 300), locker("C", "S S", 600)])
+  for event in [locker("D", "L", 900), parcel("BIG", "B", "L"), parcel("ASKED", "A")] {
+    _ = day.tell(event)
+  }
+
+  for event in [parcel("LAST", "B"), :door_broken(door("B", 1)), :door_broken(door("B", 2))] {
+    expect day.tell(event) == ""
+  }
+
+  expect day.tell(:door_broken(door("B", 3)))
+    == "offer BIG B doors_broken D 600 08T08:00Z; "
+      + "offer_closed ASKED B withdrawn; offer ASKED A no_suitable_door C 600 08T08:00Z; "
+      + "offer LAST B doors_broken C 300 08T08:00Z"
+}
