@@ -16,6 +16,7 @@ data SeenParcel {
   joined: Int,
   place: Place = :depot,
   offer: SeenOffer? = none,
+  has_declined: Bool = false,
   is_deposited: Bool = false,
   stay_ends: Moment? = none,
   is_expired: Bool = false,
@@ -39,6 +40,10 @@ pub fn Auditor.new(policy: Policy) -> Auditor { Auditor { policy } }
 // Takes an event that was accepted, and the notices that it led to.
 pub fn Auditor.follow(edit self, event: Event, now: Moment, told: [Notice]) {
   @just_placed.clear()
+  served_before = @parcels.filter_map((id, parcel) => {
+    if @can_serve(parcel.label.locker, parcel.label) { some(id) } else { none }
+  })
+
   @note_event(event, now, told)
   for notice in told { @note_notice(notice) }
   if event is :van_departing(route) {
@@ -47,7 +52,9 @@ pub fn Auditor.follow(edit self, event: Event, now: Moment, told: [Notice]) {
   }
 
   if event is :van_arrived(visit) { @check_visit(visit, told) }
+  if event is :door_broken(_) { @check_stranded(served_before) }
   @check_deadlines(now)
+  @check_open_offers()
 }
 
 fn Auditor.note_event(edit self, event: Event, now: Moment, told: [Notice]) {
@@ -67,6 +74,8 @@ fn Auditor.note_event(edit self, event: Event, now: Moment, told: [Notice]) {
       if answer.accepts {
         (parcel.label.locker, parcel.joined) = (offer.locker, offer.joined)
         @redirected += 1
+      } else {
+        parcel.has_declined = true
       }
     }
     :deposited(about) => {
@@ -134,6 +143,7 @@ fn Auditor.note_notice(edit self, notice: Notice) {
     :door_assigned(given) => @check_door(given, notice.at)
     :offer(asked) => {
       expect @parcels[asked.parcel].offer is none and @parcels[asked.parcel].place == :depot
+      expect not @parcels[asked.parcel].has_declined
       expect asked.deadline == notice.at + @policy.answer_time
       @parcels[asked.parcel].offer = SeenOffer {
         locker: asked.offered,
@@ -200,6 +210,10 @@ fn would_suit(door: SeenDoor, label: NewParcel) -> Bool {
   door.built.size.liters >= label.size.liters and (door.built.height is :low or not label.low_door)
 }
 
+fn Auditor.can_serve(self, locker: LockerId, label: NewParcel) -> Bool {
+  @doors.any(((name, _), door) => name == locker and not door.is_broken and would_suit(door, label))
+}
+
 fn Auditor.is_shut_in(self, id: ParcelId) -> Bool {
   @doors.any((_, door) => door.parcel == id and door.is_broken)
 }
@@ -224,6 +238,31 @@ fn Auditor.check_deadlines(self, now: Moment) {
     if parcel.offer is some(offer) { expect now < offer.deadline }
     if parcel.news_due is some(due) { expect now < due }
     if parcel.stay_ends is some(end) and end <= now { expect parcel.is_expired or @is_shut_in(id) }
+  }
+}
+
+fn Auditor.check_open_offers(self) {
+  for _, parcel in @parcels {
+    if parcel.offer is some(offer) { expect @can_serve(offer.locker, parcel.label) }
+  }
+}
+
+// Nobody who has just lost their last suitable door goes unasked while another locker has one to
+// spare, whatever its line may need. It takes every locker to be within reach.
+fn Auditor.check_stranded(self, served_before: [ParcelId]) {
+  for id in served_before {
+    parcel = @parcels[id]
+    if @can_serve(parcel.label.locker, parcel.label) or parcel.place is not :depot { continue }
+    if parcel.offer is not none or parcel.has_declined { continue }
+
+    var empty = Map<LockerId, Int>()
+    for (locker, _), door in @doors {
+      if door.parcel is none and not door.is_broken and would_suit(door, parcel.label) {
+        empty.increment(locker)
+      }
+    }
+
+    expect empty.all((locker, count) => count <= @line_of(locker).size)
   }
 }
 
