@@ -220,6 +220,10 @@ fn Depot.take_out(edit self, van: VanId, id: ParcelId) {
 
 // A locker may report the same state many times, and only a change counts.
 fn Depot.set_broken(edit self, about: events.AboutDoor, is_broken: Bool) {
+  claim if lines_agree(old @parcels, old @lines, old @lockers) {
+    voids_no_offer(old @parcels, old @lockers, @parcels, @lockers)
+  }
+
   edit locker = @lockers.get(about.locker) else fail Refusal.unknown_locker
   index = locker.doors.find_where(door => door.number == about.door) else fail Refusal.unknown_door
   if locker.doors[index].is_broken == is_broken { return }

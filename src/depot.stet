@@ -72,6 +72,10 @@ pub type Depot {
   claim every method {
     if vans_agree(old @parcels, old @trips) { vans_agree(@parcels, @trips) }
   }
+  // No offer is made of a locker that has no working door to suit its parcel.
+  claim every method except [handle, set_broken] {
+    voids_no_offer(old @parcels, old @lockers, @parcels, @lockers)
+  }
   // A notice is kept as it is until it's taken.
   claim every method except [take_notices] { (old @new_notices).is_prefix_of(@new_notices) }
   // Only these make a loading list, or send someone to a door.
@@ -142,6 +146,7 @@ pub Depot is Bytes
 
 pub fn Depot.new() -> Depot {
   claim result.records_agree()
+  claim every id: ParcelId { not has_void_offer(result.parcels.get(id), result.lockers) }
 
   Depot {}
 }
@@ -176,6 +181,11 @@ pub fn Depot.handle(edit self, event: Event) {
   // A new locker is recorded with the doors that it was said to have.
   claim if succeeds and event is :locker_added(new) {
     @lockers.get(new.locker) is some(locker) and are_as_described(locker.doors, new.doors)
+  }
+
+  // No offer stays open once its locker has no working door that suits its parcel.
+  claim if (old self).records_agree() {
+    voids_no_offer(old @parcels, old @lockers, @parcels, @lockers)
   }
 
   // The stops and doors that people are sent to are the ones in the records.

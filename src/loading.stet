@@ -8,6 +8,9 @@ data Outlook { room: Room, with_room: List<ParcelId> = [], without_room: List<Pa
 fn Depot.outlook(self, locker: LockerId, arrival: Moment) -> Outlook {
   claim every id in result.with_room { is_at(@parcels.get(id), :at_depot, locker) }
   claim every id in result.without_room { is_at(@parcels.get(id), :at_depot, locker) }
+  claim every need: Need {
+    result.room.is_full_for(need) or @lockers[locker].can_serve(need)
+  }
 
   var outlook = Outlook { room: Room.new(@lockers[locker].forecast(@now, arrival)) }
   for id in @lines[locker] {
@@ -84,6 +87,9 @@ fn Depot.start_trip(
           or parcels.has(other)
       }
 
+      // This keeps the search short.
+      prove is_at((old @parcels).get(id), :at_depot, stop.locker)
+        and @parcels.get(id)?.destination == stop.locker
       @parcels[id].whereabouts = :on_van(route.van)
       @expect_progress(id, 1m * stop.minutes + courier_slack, or_report: :van_late)
     }

@@ -13,6 +13,10 @@ pub type Locker {
   pub readonly doors: List<Door>,
   pickups: Pickups,
 }
+  // Only a door's breaking or repair changes which needs it can serve.
+  claim every method except [set_broken] {
+    every need: Need { @can_serve(need) == (old self).can_serve(need) }
+  }
 
 pub type Placement =
   | door(DoorNumber)
@@ -33,6 +37,16 @@ pub spec fn Locker.door_holding(self, parcel: ParcelId) -> Door? {
 // The need that a parcel's door was given for, or none if it has no door here.
 pub spec fn Locker.need_of(self, parcel: ParcelId) -> Need? {
   @door_holding(parcel)?.occupant?.need
+}
+
+spec fn Locker.has_working(self, kind: DoorKind) -> Bool {
+  any door in @doors { not door.is_broken and door.kind == kind }
+}
+
+// Whether some working door suits that need, even if it's occupied.
+pub spec fn Locker.can_serve(self, need: Need) -> Bool {
+  opaque
+  any door in @doors { not door.is_broken and door.kind.suits(need) }
 }
 
 pub spec fn Locker.holds_none_twice(self) -> Bool {
@@ -83,6 +97,12 @@ pub fn Locker.pick_up(edit self, parcel: ParcelId, now: Moment) {
 }
 
 pub fn Locker.set_broken(edit self, index: Size, is_broken: Bool, now: Moment) {
+  claim every need: Need {
+    if (old self).can_serve(need) and not @can_serve(need) {
+      is_broken and @doors[index].kind.suits(need)
+    }
+  }
+
   claim @has_kept(old self, gone: none)
 
   @doors[index].set_broken(is_broken)
@@ -96,8 +116,12 @@ fn Locker.recount(edit self, now: Moment) {
 // The doors that a courier can expect to fill at `arrival`: the free ones, those with an expired
 // parcel to take out, and the likely number of pickups of each kind, rounded down.
 pub fn Locker.forecast(self, now: Moment, arrival: Moment) -> List<DoorKind> {
+  claim every kind in result { @has_working(kind) }
+
   var expected = List<DoorKind>(), uncertain = Map<DoorKind, Int>()
   for door in @doors {
+    invariant every kind, _ in uncertain { @has_working(kind) }
+
     if is_usable(door) or door.runs_out_by(arrival) {
       expected.push(door.kind)
     } else if door.awaits_pickup() {

@@ -21,6 +21,8 @@ fn Depot.offer_nearby(edit self, locker: LockerId, crowded_out: [ParcelId]) {
 
     var room = @outlook(offered, @now + @policy.look_ahead).room
     for id in replace(edit unasked, []) {
+      invariant every need: Need { room.is_full_for(need) or @lockers[offered].can_serve(need) }
+
       if room.admit(@parcels[id].need) { @ask(id, offered, meters) } else { unasked.push(id) }
     }
 
@@ -45,6 +47,9 @@ fn Depot.nearby(self, locker: LockerId) -> List<(Int, LockerId)> {
 
 fn Depot.ask(edit self, id: ParcelId, offered: LockerId, meters: Int) {
   proved require @parcels.get(id)?.destination != offered
+  proved require @parcels.get(id) is some(parcel)
+    and @lockers.get(offered) is some(other)
+    and other.can_serve(parcel.need)
 
   deadline = @set_alarm(id, @policy.answer_time)
   @parcels[id].ask(Offer { locker: offered, deadline })

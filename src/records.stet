@@ -63,6 +63,27 @@ spec fn vans_agree(parcels: Parcels, trips: Trips) -> Bool {
   }
 }
 
+// Whether a parcel has an open offer of a locker where no working door suits it.
+spec fn has_void_offer(record: Parcel?, lockers: Lockers) -> Bool {
+  record is some(parcel)
+    and parcel.offer is some(offer)
+    and not (lockers.get(offer.locker) is some(locker) and locker.can_serve(parcel.need))
+}
+
+// Any offer that's void was void already.
+spec fn voids_no_offer(
+  before: Parcels,
+  lockers_before: Lockers,
+  after: Parcels,
+  lockers: Lockers,
+) -> Bool {
+  every id, parcel in after {
+    if has_void_offer(parcel, lockers) {
+      has_void_offer(before.get(id), lockers_before) and before.get(id)?.offer == parcel.offer
+    }
+  }
+}
+
 spec fn is_at(record: Parcel?, whereabouts: Whereabouts, bound_for: LockerId) -> Bool {
   record is some(parcel) and parcel.whereabouts == whereabouts and parcel.destination == bound_for
 }

@@ -36,13 +36,29 @@ fn Group.confines(self, need: Need) -> Bool {
 // For each group, its doors less the parcels that it confines.
 pub type Room { spare: List<Int> }
 
+// Whether `admit` would refuse that need.
+pub spec fn Room.is_full_for(self, need: Need) -> Bool {
+  opaque
+  any index, group in groups { @spare.get(index) == 0 and group.confines(need) }
+}
+
 pub fn Room.new(doors: [DoorKind]) -> Room {
+  // There's never room for a parcel that no door suits.
+  claim every need: Need {
+    result.is_full_for(need) or any kind in doors { kind.suits(need) }
+  }
+
   Room { spare: groups.map(group => doors.count(kind => group.includes(kind))) }
 }
 
 // Keeps room for one more parcel, or returns false if that would leave it or an earlier one
 // without a door.
 pub fn Room.admit(edit self, need: Need) -> Bool {
+  claim result == not (old self).is_full_for(need)
+  claim every other: Need {
+    if (old self).is_full_for(other) { @is_full_for(other) }
+  }
+
   for index, group in groups {
     if @spare[index] == 0 and group.confines(need) { return false }
   }
