@@ -9,9 +9,12 @@
   hour, even at night.
 - **Do lockers change?** One can't yet be moved, enlarged or removed. To close one, report its doors
   as broken.
-- **Should closing a locker prompt offers?** For now, those already waiting for it are only asked when
-  a van leaves for it. If vans stop going there, they're never asked, and the depot gets one `no_van`.
-  An open offer of that locker can still be accepted, too.
+- **Should those left at a closed locker be asked later?** They're asked as it closes. Someone who
+  stays silent, had another offer open then, or had no room nearby is only asked again if a van leaves
+  for it. Otherwise the depot gets one `no_van`, and can recall the parcel.
+- **What of lockers that were closed under a build without rule 8?** Starting the worker doesn't look
+  at them, so nobody is asked, and an offer that was left open runs to its deadline. To put that right,
+  report a door of each kind as repaired and then as broken.
 - **Should deadlines stop during an outage?** They run while the worker or its reader is down, so an
   offer or a stay can end before its recipient has been told of it.
 - **Should a parcel take a larger empty door, and not wait for an expired parcel's?** For now it waits,
@@ -28,6 +31,7 @@
 6. A parcel that joined my locker's line after mine isn't loaded into the room that mine needs.
 7. What the worker has confirmed survives a crash, and so does every notice that follows from it.
    With `--log`, each of those ends up whole in the log, whenever the power fails.
+8. No offer stays open once its locker has no working door that suits my parcel.
 
 ## Other rules
 - A van is loaded for the doors that are expected to be free when it's due, less what other vans are
@@ -54,6 +58,11 @@
 - An offer is of the nearest locker, in a straight line from the parcel's present one, that's expected
   to have a suitable door. The parcel joins the back of that line, and keeps its place in its own.
 - An offer is withdrawn if a van leaves for the parcel's own locker and that has room after all.
+- When a door breaks, each parcel at the depot that it suited, and that no working door there now
+  suits, is dealt with in the order of the line, after any `own_door_broken`. An occupied door counts
+  as working. If the parcel is bound there, its recipient is offered a nearby locker. If it was offered
+  that locker, the offer is withdrawn, and a new one is made if no room is expected at its own. It gets
+  no `delayed`, and its 30 hours for `no_van` run on. Reporting a broken door again does nothing.
 - Someone who has said no isn't asked again about that parcel.
 - An answer's time is when the worker gets it. Deadlines keep running while the worker is stopped.
 - A new `--stay` or `--answer-time` only applies to the waits that begin after it.

@@ -229,12 +229,16 @@ fn Depot.set_broken(edit self, about: events.AboutDoor, is_broken: Bool) {
   if locker.doors[index].is_broken == is_broken { return }
 
   locker.set_broken(index, is_broken, @now)
-  inside = copy locker.doors[index].occupant else return
-  if is_broken {
-    @delay(inside.parcel, :own_door_broken)
-  } else if inside.stay is :until(_) {
-    @start_stay(inside.parcel)
-  } else if inside.stay is :reserved {
-    @expect_progress(inside.parcel, courier_slack, or_report: :deposit_unconfirmed)
+  door = copy locker.doors[index]
+  if door.occupant is some(inside) {
+    if is_broken {
+      @delay(inside.parcel, :own_door_broken)
+    } else if inside.stay is :until(_) {
+      @start_stay(inside.parcel)
+    } else if inside.stay is :reserved {
+      @expect_progress(inside.parcel, courier_slack, or_report: :deposit_unconfirmed)
+    }
   }
+
+  if is_broken { @offer_to_stranded(about.locker, lost: door.kind) }
 }

@@ -113,6 +113,13 @@ fn Locker.recount(edit self, now: Moment) {
   @pickups.set_waiting(@doors.count(door => door.awaits_pickup()), now)
 }
 
+// The kinds of door that aren't all broken, whether or not any is empty.
+pub fn Locker.working_kinds(self) -> Set<DoorKind> {
+  claim every need: Need { result.any(kind => kind.suits(need)) == @can_serve(need) }
+
+  Set.of(@doors.filter(door => not door.is_broken).map(door => door.kind))
+}
+
 // The doors that a courier can expect to fill at `arrival`: the free ones, those with an expired
 // parcel to take out, and the likely number of pickups of each kind, rounded down.
 pub fn Locker.forecast(self, now: Moment, arrival: Moment) -> List<DoorKind> {

@@ -70,6 +70,11 @@ spec fn has_void_offer(record: Parcel?, lockers: Lockers) -> Bool {
     and not (lockers.get(offer.locker) is some(locker) and locker.can_serve(parcel.need))
 }
 
+// Whether it has a void offer of that locker, which a door of the `lost` kind could have honored.
+spec fn is_voided(parcel: Parcel, locker: LockerId, lost: DoorKind, lockers: Lockers) -> Bool {
+  parcel.offer?.locker == locker and lost.suits(parcel.need) and has_void_offer(parcel, lockers)
+}
+
 // Any offer that's void was void already.
 spec fn voids_no_offer(
   before: Parcels,
