@@ -188,7 +188,8 @@ test "a door that may have a parcel behind it is held until the courier says" {
   var day = at_the_door()
   expect day.tell(returns("V")) == "delayed P1 A deposit_unconfirmed"
   _ = day.tell(parcel("P2", "A"))
-  expect day.tell(departs("V", "A")) == "loading_list V 0 [A []]; delayed P2 A locker_full"
+  expect day.tell(departs("V", "A"))
+    == "loading_list V 0 [A []]; delayed P1 A deposit_unconfirmed; delayed P2 A locker_full"
   expect day.tell(:not_deposited(about("P1"))) == "delayed P1 A brought_back"
   expect day.tell(departs("W", "A")) == "loading_list W 20 [A [P1]]; delayed P2 A locker_full"
 }

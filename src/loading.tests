@@ -1,4 +1,4 @@
-import ./story { Story, about, departs, locker, parcel, returns }
+import ./story { Story, about, arrives, departs, door, locker, parcel, returns }
 
 test "a van takes what there's room for at its stops, and each parcel left has a reason" {
   var day = Story([locker("A", "S M"), locker("B", "S"), locker("C", "S")])
@@ -97,4 +97,49 @@ test "events that can't be true are refused" {
   expect day.tell(departs("V", "A")) fails Refusal.van_is_out
   expect day.tell(departs("W", "A B")) fails Refusal.unknown_locker
   expect day.tell(returns("W")) fails Refusal.van_not_out
+}
+
+test "each van that leaves for a locker reminds the depot of a door that was never confirmed" {
+  var day = Story([locker("A", "S"), parcel("P1", "A"), departs("V1", "A"), arrives("V1", "A")])
+  expect day.tell(returns("V1")) == "delayed P1 A deposit_unconfirmed"
+  _ = day.tell(parcel("P2", "A"))
+  for van in ["V1", "V2"] {
+    expect day.wait(24h) == ""
+    expect day.tell(departs(van, "A"))
+      == "loading_list {van} 0 [A []]; delayed P1 A deposit_unconfirmed; delayed P2 A locker_full"
+    expect day.tell(returns(van)) == ""
+  }
+
+  expect day.tell(:deposited(about("P1"))) == "ready P1 A 1 12T07:00Z"
+  expect day.tell(departs("V1", "A")) == "loading_list V1 0 [A []]; delayed P2 A locker_full"
+}
+
+test "but not while its trip lasts, or if the van goes elsewhere, or once the door is given up" {
+  var day = Story([locker("A", "S"), locker("B", "S"), parcel("P1", "A"), departs("V1", "A")])
+  _ = day.tell(arrives("V1", "A"))
+  expect day.tell(departs("V2", "A")) == "loading_list V2 0 [A []]"
+  expect day.tell(returns("V1")) == "delayed P1 A deposit_unconfirmed"
+  expect day.tell(returns("V2")) == ""
+
+  expect day.tell(departs("V1", "B")) == "loading_list V1 0 [B []]"
+  expect day.tell(departs("V2", "A"))
+    == "loading_list V2 0 [A []]; delayed P1 A deposit_unconfirmed"
+  expect day.tell(:not_deposited(about("P1"))) == "delayed P1 A brought_back"
+  expect day.tell(departs("V3", "A")) == "loading_list V3 20 [A [P1]]"
+}
+
+test "reminders go stop by stop, in the order of the line, before that stop's other delays" {
+  var day = Story([locker("A", "S M S"), locker("B", "S")])
+  for event in [parcel("Z", "A", "M"), parcel("Y", "A"), parcel("X", "B"), departs("V", "A B")] {
+    _ = day.tell(event)
+  }
+
+  for event in [arrives("V", "A"), arrives("V", "B"), returns("V"), :door_broken(door("A", 1))] {
+    _ = day.tell(event)
+  }
+
+  for event in [parcel("P1", "A"), parcel("P2", "B")] { _ = day.tell(event) }
+  expect day.tell(departs("W", "B A", liters: 0))
+    == "loading_list W 0 [B [] A []]; delayed X B deposit_unconfirmed; delayed P2 B locker_full; "
+      + "delayed Z A deposit_unconfirmed; delayed Y A deposit_unconfirmed; delayed P1 A van_full"
 }
