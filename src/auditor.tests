@@ -18,6 +18,7 @@ data SeenParcel {
   offer: SeenOffer? = none,
   has_declined: Bool = false,
   is_deposited: Bool = false,
+  trip_has_ended: Bool = false,  // The van that last took it has returned since.
   stay_ends: Moment? = none,
   is_expired: Bool = false,
   news_due: Moment? = none,  // By then it has to have moved on, or been reported as delayed.
@@ -49,6 +50,7 @@ pub fn Auditor.follow(edit self, event: Event, now: Moment, told: [Notice]) {
   if event is :van_departing(route) {
     @note_due_times(route, now)
     @check_left_behind(route, told)
+    @check_reminders(route, told)
   }
 
   if event is :van_arrived(visit) { @check_visit(visit, told) }
@@ -91,6 +93,10 @@ fn Auditor.note_event(edit self, event: Event, now: Moment, told: [Notice]) {
     :taken_out(removal) => @leave_locker(removal.parcel)
     :parcel_recalled(about) => { expect @parcels.swap_remove(about.parcel)?.place == :depot }
     :van_returned(about) => for id in @parcels.keys() {
+      if @parcels[id].place is :door(van, _) and van == about.van {
+        @parcels[id].trip_has_ended = true
+      }
+
       if @parcels[id].place != :van(about.van) { continue }
       expect reason_for(id, told) == :brought_back
       @parcels[id].place = :depot
@@ -138,6 +144,7 @@ fn Auditor.note_notice(edit self, notice: Notice) {
       for id in stop.parcels {
         expect @parcels[id].place == :depot and @parcels[id].label.locker == stop.locker
         @parcels[id].place = :van(list.van)
+        @parcels[id].trip_has_ended = false
       }
     }
     :door_assigned(given) => @check_door(given, notice.at)
@@ -298,6 +305,19 @@ fn Auditor.check_left_behind(self, route: events.Route, told: [Notice]) {
       expect not aboard.any(loaded => took_room_of(loaded, left))
     }
   }
+}
+
+// The depot is reminded of just the doors that ended trips left unconfirmed, in order.
+fn Auditor.check_reminders(self, route: events.Route, told: [Notice]) {
+  owed = route.stops
+    .flat_map(stop => @line_of(stop.locker))
+    .filter(id => @parcels[id].place is :door(_, _) and @parcels[id].trip_has_ended)
+  reminded = told.filter_map(notice => {
+    :delayed(delay) = notice.news.value else return none
+    if delay.reason is :deposit_unconfirmed { some(delay.parcel) } else { none }
+  })
+
+  expect reminded == owed
 }
 
 fn Auditor.check_visit(self, visit: events.Visit, told: [Notice]) {
