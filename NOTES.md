@@ -19,8 +19,6 @@
   offer or a stay can end before its recipient has been told of it.
 - **Should a parcel take a larger empty door, and not wait for an expired parcel's?** For now it waits,
   to save the larger door, and comes back if the courier doesn't empty that one.
-- **Should a door that nobody confirms be released?** For now it stays taken, and its parcel is left
-  off later vans, until someone sends `deposited` or `not_deposited`. The depot isn't reminded.
 
 ## Rules that must always hold
 1. My parcel is only given a compartment that is empty and working, and that it fits.
@@ -32,6 +30,8 @@
 7. What the worker has confirmed survives a crash, and so does every notice that follows from it.
    With `--log`, each of those ends up whole in the log, whenever the power fails.
 8. No offer stays open once its locker has no working door that suits my parcel.
+9. While my parcel's deposit is unconfirmed after its trip, every van that leaves for my locker reminds
+   the depot.
 
 ## Other rules
 - A van is loaded for the doors that are expected to be free when it's due, less what other vans are
@@ -45,13 +45,16 @@
 - Among doors of one size and height, the courier who's there gets the empty ones.
 - If a van's parcels can't all have doors, those first in the locker's line get them.
 - A door that a courier was given stays taken until a report says that it's empty, however long that is.
+- Reminders of unconfirmed doors follow the loading list, stop by stop, in the order of the line and
+  before that stop's other delays. The van that left the door unconfirmed gives them too.
 - If a door won't open, the courier sends `door_broken`, `not_deposited` and `van_arrived` for another.
 - `door_pending` keeps no door, so another van's courier may empty that one and get it first.
 - A `taken_out` only leads to new doors if that locker is where its van last arrived on this trip.
 - A courier who asks again is only told of the doors that were given on this trip.
 - A stay doesn't expire behind a broken door, and starts afresh at the repair. One that had already
   expired stays expired, and no courier is sent for its parcel until the repair.
-- If a door is repaired while it's kept for a parcel, the courier's hour to confirm starts afresh.
+- If a door is repaired while it's kept for a parcel, the courier's hour to confirm starts afresh. A
+  van's reminder within that hour takes the place of the report at its end.
 - An expired parcel can still be picked up until it's taken out.
 - A parcel is forgotten once it's picked up, taken out or recalled, and its id may then be used again.
 - A recipient is first asked as their parcel reaches the depot, if no room is expected for it.

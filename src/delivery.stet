@@ -187,7 +187,7 @@ fn Depot.release_door(edit self, id: ParcelId) {
   :at_door(van) = copy @find(id).whereabouts else fail Refusal.not_at_door
 
   @lockers[@parcels[id].destination].vacate(id, @now)
-  if @trips.get(van) is some(cargo) and cargo.has(id) {
+  if @is_on_trip(id, van) {
     @parcels[id].whereabouts = :on_van(van)
     @delay(id, :not_deposited)
   } else {

@@ -104,12 +104,27 @@ fn Depot.start_trip(
 fn Depot.leave_behind(edit self, locker: LockerId, outlook: Outlook, cargo: Set<ParcelId>) {
   proved require are_bound_for(@parcels, outlook.without_room, locker)
 
+  @remind_of_unconfirmed(locker)
   for id in outlook.with_room {
     if not cargo.has(id) { @delay(id, :van_full) }
   }
 
   for id in outlook.without_room { @delay(id, @why_no_room(id)) }
   @offer_nearby(locker, outlook.without_room)
+}
+
+// Reports each parcel that still has a door kept for it there, from a trip that has ended.
+fn Depot.remind_of_unconfirmed(edit self, locker: LockerId) {
+  for id in copy @lines[locker] {
+    if @parcels[id].whereabouts is :at_door(van) and not @is_on_trip(id, van) {
+      @delay(id, :deposit_unconfirmed)
+    }
+  }
+}
+
+// Whether that van is out with this parcel. It may instead have returned, and even left again.
+fn Depot.is_on_trip(self, id: ParcelId, van: VanId) -> Bool {
+  @trips.get(van) is some(cargo) and cargo.has(id)
 }
 
 // Takes the oldest parcels first, and passes over any that's too large for the space that's left.
