@@ -188,6 +188,13 @@ pub fn Depot.handle(edit self, event: Event) {
     voids_no_offer(old @parcels, old @lockers, @parcels, @lockers)
   }
 
+  // A van that leaves reminds the depot of each door at its stops that was left unconfirmed.
+  claim if succeeds and (old self).records_agree() and event is :van_departing(route) {
+    every stop in route.stops {
+      reminds_of_all(@new_notices, old @new_notices.size, stop.locker, @parcels, @trips)
+    }
+  }
+
   // The stops and doors that people are sent to are the ones in the records.
   claim if (old self).records_agree() {
     @lists_true_stops(old @new_notices.size) and @names_true_doors(old @new_notices.size)

@@ -73,3 +73,30 @@ spec fn working_door(lockers: Lockers, locker: LockerId, id: ParcelId) -> Door? 
   door = try lockers.get(locker)?.door_holding(id)
   if door.is_broken { none } else { some(door) }
 }
+
+// Each parcel that has a door kept for it in that locker, from a trip that has ended, is reported.
+spec fn reminds_of_all(
+  told: [Notice],
+  skipped: Int,
+  locker: LockerId,
+  parcels: Parcels,
+  trips: Trips,
+) -> Bool {
+  every id, parcel in parcels {
+    if is_unconfirmed(parcel, id, locker, trips) { reminds_of(told, skipped, id, locker) }
+  }
+}
+
+spec fn is_unconfirmed(parcel: Parcel, id: ParcelId, locker: LockerId, trips: Trips) -> Bool {
+  parcel.destination == locker
+    and parcel.whereabouts is :at_door(van)
+    and not (trips.get(van) is some(cargo) and cargo.has(id))
+}
+
+spec fn reminds_of(told: [Notice], skipped: Int, id: ParcelId, locker: LockerId) -> Bool {
+  any at, notice in told {
+    at >= skipped
+      and notice.news.value
+        == :delayed(notices.Delay { parcel: id, locker, reason: :deposit_unconfirmed })
+  }
+}

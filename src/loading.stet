@@ -34,6 +34,11 @@ fn Depot.arrival_at(self, stop: events.Stop) -> Moment { @now + 1m * stop.minute
 fn Depot.load(edit self, route: events.Route) {
   claim if fails { identical(self, old self) }
   claim if vans_agree(old @parcels, old @trips) { @lists_true_stops(old @new_notices.size) }
+  claim if succeeds and lines_agree(old @parcels, old @lines, old @lockers) {
+    every stop in route.stops {
+      reminds_of_all(@new_notices, old @new_notices.size, stop.locker, @parcels, @trips)
+    }
+  }
 
   if @trips.has(route.van) { fail Refusal.van_is_out }
   if not route.stops.all(stop => @lockers.has(stop.locker)) { fail Refusal.unknown_locker }
@@ -45,7 +50,15 @@ fn Depot.load(edit self, route: events.Route) {
   liters = cargo.keys().sum(id => @parcels[id].need.size.liters)
   @tell(:loading_list(notices.LoadingList { van: route.van, liters, stops }))
 
-  for at, outlook in outlooks { @leave_behind(route.stops[at].locker, outlook, cargo) }
+  for at, outlook in outlooks {
+    invariant if lines_agree(old @parcels, old @lines, old @lockers) {
+      every stop in route.stops[..at] {
+        reminds_of_all(@new_notices, old @new_notices.size, stop.locker, @parcels, @trips)
+      }
+    }
+
+    @leave_behind(route.stops[at].locker, outlook, cargo)
+  }
 }
 
 // Puts the cargo on the van, and lists it by stop.
@@ -103,6 +116,9 @@ fn Depot.start_trip(
 
 fn Depot.leave_behind(edit self, locker: LockerId, outlook: Outlook, cargo: Set<ParcelId>) {
   proved require are_bound_for(@parcels, outlook.without_room, locker)
+  claim if lines_agree(old @parcels, old @lines, old @lockers) {
+    reminds_of_all(@new_notices, old @new_notices.size, locker, @parcels, @trips)
+  }
 
   @remind_of_unconfirmed(locker)
   for id in outlook.with_room {
@@ -115,7 +131,18 @@ fn Depot.leave_behind(edit self, locker: LockerId, outlook: Outlook, cargo: Set<
 
 // Reports each parcel that still has a door kept for it there, from a trip that has ended.
 fn Depot.remind_of_unconfirmed(edit self, locker: LockerId) {
-  for id in copy @lines[locker] {
+  claim if lines_agree(old @parcels, old @lines, old @lockers) {
+    reminds_of_all(@new_notices, old @new_notices.size, locker, @parcels, @trips)
+  }
+
+  line = copy @lines[locker]
+  for at, id in line {
+    invariant every done in line[..at] {
+      if @parcels.get(done) is some(parcel) and is_unconfirmed(parcel, done, locker, @trips) {
+        reminds_of(@new_notices, old @new_notices.size, done, locker)
+      }
+    }
+
     if @parcels[id].whereabouts is :at_door(van) and not @is_on_trip(id, van) {
       @delay(id, :deposit_unconfirmed)
     }
