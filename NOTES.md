@@ -1,24 +1,23 @@
 # Notes
 
 ## Open questions
-- **How do the other systems connect?** The spec names none, so events and notices are JSON lines.
-  Something else has to send offers to recipients, and check that an answer is really theirs.
-- **Are the times right?** The spec gives none. README.md has the ones that were chosen.
-- **Should someone who didn't answer be asked again?** For now they are, each time that a van leaves
-  their parcel behind for lack of room, or brings it back with none expected. Offers go out at any
-  hour, even at night.
-- **Do lockers change?** One can't yet be moved, enlarged or removed. To close one, report its doors
-  as broken.
 - **Should those left at a closed locker be asked later?** They're asked as it closes. Someone who
   stays silent, had another offer open then, or had no room nearby is only asked again if a van leaves
   for it. Otherwise the depot gets one `no_van`, and can recall the parcel.
 - **What of lockers that were closed under a build without rule 8?** Starting the worker doesn't look
   at them, so nobody is asked, and an offer that was left open runs to its deadline. To put that right,
   report a door of each kind as repaired and then as broken.
-- **Should deadlines stop during an outage?** They run while the worker or its reader is down, so an
-  offer or a stay can end before its recipient has been told of it.
-- **Should a parcel take a larger empty door, and not wait for an expired parcel's?** For now it waits,
-  to save the larger door, and comes back if the courier doesn't empty that one.
+
+These are settled, by the owner:
+- Events and notices are JSON lines. Something else has to send offers to recipients, and check that
+  an answer is really theirs.
+- The default times in README.md are right.
+- Someone who didn't answer is asked again, each time that a van leaves their parcel behind for lack
+  of room, or brings it back with none expected. Offers go out at any hour, even at night.
+- A locker can't be moved, enlarged or removed. To close one, report its doors as broken.
+- Deadlines run through an outage, so an offer or a stay can end before its recipient is told of it.
+- A parcel waits for an expired parcel's door, even if a larger one is empty, and comes back if the
+  courier doesn't empty it.
 
 ## Rules that must always hold
 1. My parcel is only given a compartment that is empty and working, and that it fits.
@@ -67,7 +66,7 @@
   that locker, the offer is withdrawn, and a new one is made if no room is expected at its own. It gets
   no `delayed`, and its 30 hours for `no_van` run on. Reporting a broken door again does nothing.
 - Someone who has said no isn't asked again about that parcel.
-- An answer's time is when the worker gets it. Deadlines keep running while the worker is stopped.
+- An answer's time is when the worker gets it.
 - A new `--stay` or `--answer-time` only applies to the waits that begin after it.
 - Senders are served even if nobody reads the worker's output. Notices then wait, and messages on
   standard error may be dropped.
