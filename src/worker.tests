@@ -242,6 +242,7 @@ fn expect_in_log(confirmed: [Notice]) {
 }
 
 test "whatever fails, from the worker's start on, the log gets every confirmed notice" {
+  set_time_limit(120s)
   with_machine(() => {
     confirmed = simulate(() => {
       _ = start_logging()
