@@ -1,19 +1,19 @@
 # Notes
 
 ## Open questions
-- **Should those left at a closed locker be asked later?** They're asked as it closes. Someone who
-  stays silent, had another offer open then, or had no room nearby is only asked again if a van leaves
-  for it. Otherwise the depot gets one `no_van`, and can recall the parcel.
-- **What of lockers that were closed under a build without rule 8?** Starting the worker doesn't look
-  at them, so nobody is asked, and an offer that was left open runs to its deadline. To put that right,
-  report a door of each kind as repaired and then as broken.
+- **Should a restart that ends the quiet early hold a round?** Say the worker is stopped at 8:00 under
+  `--quiet 22-9`, and started at once with `22-7` or with no `--quiet`. No round fell due meanwhile, so
+  it holds none. Those who came in the night wait for the next round, or for a van to leave them behind.
 
 These are settled, by the owner:
 - Events and notices are JSON lines. Something else has to send offers to recipients, and check that
   an answer is really theirs.
 - The default times in README.md are right.
 - Someone who didn't answer is asked again, each time that a van leaves their parcel behind for lack
-  of room, or brings it back with none expected. Offers go out at any hour, even at night.
+  of room, or brings it back with none expected, and at each morning round. Without `--quiet`, offers
+  go out at any hour, even at night.
+- Those left at a closed locker are asked again by each round. Without `--quiet`, only a van that leaves
+  for it asks them again. Lockers that were closed under an older build need nothing more.
 - A locker can't be moved, enlarged or removed. To close one, report its doors as broken.
 - Deadlines run through an outage, so an offer or a stay can end before its recipient is told of it.
 - A parcel waits for an expired parcel's door, even if a larger one is empty, and comes back if the
@@ -31,6 +31,10 @@ These are settled, by the owner:
 8. No offer stays open once its locker has no working door that suits my parcel.
 9. While my parcel's deposit is unconfirmed after its trip, every van that leaves for my locker reminds
    the depot.
+10. I'm never made an offer in quiet hours.
+11. I always get the whole answer time outside quiet hours, unless I answer or the offer is withdrawn.
+    Those are the hours and the time that applied when I was asked.
+12. After each round, nobody whom it could have asked was passed over.
 
 ## Other rules
 - A van is loaded for the doors that are expected to be free when it's due, less what other vans are
@@ -56,7 +60,8 @@ These are settled, by the owner:
   van's reminder within that hour takes the place of the report at its end.
 - An expired parcel can still be picked up until it's taken out.
 - A parcel is forgotten once it's picked up, taken out or recalled, and its id may then be used again.
-- A recipient is first asked as their parcel reaches the depot, if no room is expected for it.
+- A recipient is first asked as their parcel reaches the depot, if no room is expected for it. While
+  it's quiet, nothing leads to an offer, and no room is kept for one.
 - An offer is of the nearest locker, in a straight line from the parcel's present one, that's expected
   to have a suitable door. The parcel joins the back of that line, and keeps its place in its own.
 - An offer is withdrawn if a van leaves for the parcel's own locker and that has room after all.
@@ -67,7 +72,18 @@ These are settled, by the owner:
   no `delayed`, and its 30 hours for `no_van` run on. Reporting a broken door again does nothing.
 - Someone who has said no isn't asked again about that parcel.
 - An answer's time is when the worker gets it.
-- A new `--stay` or `--answer-time` only applies to the waits that begin after it.
+- A new `--stay`, `--answer-time`, `--quiet` or `--days-off` only applies to the waits that begin after it.
+- An answer time that runs out just as the quiet begins ends then, but a stay that would end then lasts
+  until the quiet is over. If the 30 hours for `no_van` run out just as a day off begins, it comes then.
+- A round comes after the deadlines at its moment, and before any event at it. It gives no `delayed`,
+  and the 30 hours for `no_van` run on.
+- Quiet goes by the hour that the clock shows. So on the night when it skips from 2:00 to 3:00, `22-2`
+  ends at 3:00, and `2-3` has no quiet and no round. An hour may be written as `7` or `07`.
+- A round counts as missed if it fell between the last thing that the worker saved and its start. If the
+  values have changed, either the old or the new ones can make it so, but the new ones don't on a day
+  that has had a round. A quiet that ends while the worker is running always has its round.
+- If the clock is set back, no round is held until it has passed the last one. If it jumps ahead, or the
+  machine sleeps, with the worker running, each round in between is held at its own time.
 - Senders are served even if nobody reads the worker's output. Notices then wait, and messages on
   standard error may be dropped.
 - The log has to be a regular file, so /dev/null or a pipe is refused. If it's a link, create the file
