@@ -2,7 +2,7 @@
 part of depot
 
 // How long a parcel may wait with no van leaving for its locker, before that counts as a delay.
-// It's over a day, since a daily van doesn't always leave at the same time.
+// It's over a day, since a daily van doesn't always leave at the same time. Days off don't count.
 const van_interval = 30h
 
 // How long a van may be past its time, or a courier take over a deposit, before that counts too.
@@ -29,11 +29,7 @@ pub fn Depot.has_alarm_by(self, now: Moment) -> Bool {
   @alarms.first() is some(alarm) and alarm.0 <= now
 }
 
-// Returns the time that it's set for.
-fn Depot.set_alarm(edit self, id: ParcelId, wait: Duration) -> Moment {
-  _ = @alarms.add((@now + wait, id))
-  @now + wait
-}
+fn Depot.set_alarm(edit self, id: ParcelId, at: Moment) { _ = @alarms.add((at, id)) }
 
 fn Depot.check_offer(edit self, id: ParcelId) {
   if @parcels[id].offer is some(offer) and offer.deadline <= @now { @drop_offer(id, :no_answer) }
@@ -52,7 +48,8 @@ fn Depot.check_stay(edit self, id: ParcelId) {
 fn Depot.expect_progress(edit self, id: ParcelId, wait: Duration, or_report: Reason) {
   claim @keeps_doors_true(old self)
 
-  at = @set_alarm(id, wait)
+  at = if or_report is :no_van { @policy.after_working_time(@now, wait) } else { @now + wait }
+  @set_alarm(id, at)
   @parcels[id].overdue = Overdue { at, reason: or_report }
 }
 

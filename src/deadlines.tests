@@ -1,4 +1,6 @@
-import ./story { Story, about, arrives, departs, door, locker, parcel, returns, takes_out }
+import ./story {
+  Story, about, arrives, days_off, departs, door, locker, parcel, returns, takes_out,
+}
 
 test "30 hours without a van is a delay, which is reported once" {
   var day = Story([locker("A", "S"), parcel("P1", "A")])
@@ -101,4 +103,36 @@ test "what fell due in a long wait is dated when it fell due" {
   var day = Story([locker("A", "S S"), parcel("P1", "A"), departs("V", "A"), parcel("P2", "A")])
   day.depot.advance(story.start + 100h)
   expect day.depot.take_notices().map(notice => notice.at - story.start) == [90m, 30h]
+}
+
+// 14 January is a Thursday, and the Polish clock is an hour ahead.
+test "the 30 hours skip days off, and may run out just as one begins" {
+  policy = Policy { days_off: days_off("sat,sun") }
+  var day =
+    Story.at("14T17:00Z", policy, [locker("A", "S"), locker("B", "S", 334), parcel("P1", "A")])
+  _ = day.wait_until("15T01:00Z")
+  expect day.tell(parcel("P2", "A")) == "offer P2 A locker_full B 334 15T02:00Z"
+  expect day.wait_until("18T08:00Z") == [
+    "15T02:00Z offer_closed P2 B no_answer",
+    "15T23:00Z delayed P1 A no_van",
+    "18T07:00Z delayed P2 A no_van",
+  ]
+}
+
+test "a van that does leave on a day off is as on any day, and the 30 hours start after it" {
+  policy = Policy { days_off: days_off("sun") }
+  var day = Story.at("17T09:00Z", policy, [locker("A", "S"), parcel("P1", "A"), parcel("P2", "A")])
+  expect day.tell(departs("V", "A")) == "loading_list V 20 [A [P1]]; delayed P2 A locker_full"
+  expect day.wait_until("17T11:00Z") == ["17T10:30Z delayed P1 A van_late"]
+  _ = day.tell(arrives("V", "A"))
+  expect day.tell(:deposited(about("P1"))) == "ready P1 A 1 19T11:00Z"
+  expect day.wait_until("20T00:00Z") == ["19T05:00Z delayed P2 A no_van", "19T11:00Z expired P1 A"]
+}
+
+test "a day off is 23 or 25 hours long when the clock changes" {
+  (arrival, report) =
+    each(("2027-03-27T12:00Z", "2027-03-29T17:00Z"), ("2027-10-30T12:00Z", "2027-11-01T19:00Z"))
+  policy = Policy { days_off: days_off(each("sun", "2027-10-31,2027-03-28")) }
+  var day = Story.at(arrival, policy, [locker("A", "S"), parcel("P1", "A")])
+  expect day.wait_until("2027-12-01T00:00Z") == ["{report} delayed P1 A no_van"]
 }

@@ -172,7 +172,8 @@ fn Depot.start_stay(edit self, id: ParcelId) {
   claim @names_true_doors(old @new_notices.size)
 
   locker = @parcels[id].destination
-  until = @set_alarm(id, @policy.stay)
+  until = @now + @policy.stay
+  @set_alarm(id, until)
   @lockers[locker].set_stay(id, :until(until), @now)
   door = @lockers[locker].door_of(id)
   if door.is_broken {

@@ -90,3 +90,27 @@ test "a missing file or a wrong command exits with 2" with scenarios {
     expect run_command("fly").exit_code == 2
   })
 }
+
+// A bad value stops either command before it reads an event or makes a folder.
+fn expect_refusal(option: Str, value: Str) {
+  for command in ["replay -", "run data"] {
+    refused = run_command("{command} {option}={value}", input: day.join("\n"))
+    expect refused.exit_code == 2 and refused.stdout == "" and refused.stderr.contains(option)
+  }
+
+  expect scenarios.read_file("data/lock") is none
+}
+
+test "days off are weekdays and dates that exist, and leave some weekday" with scenarios {
+  scenarios.run(main, autostart: false, () => {
+    for days in ["sun", "2028-02-29,sat,sat,2027-03-29", "mon,tue,wed,thu,fri,sat,mon"] {
+      expect run_command("replay - --days-off {days}").exit_code == 0
+    }
+
+    for days in ["", "sun,", ",sun", "Sun", "sunday", "sat-sun", "2027-02-29", "2027-3-29", "7"] {
+      expect_refusal("--days-off", days)
+    }
+
+    expect_refusal("--days-off", "sun,mon,tue,wed,thu,fri,sat,2027-03-29")
+  })
+}

@@ -92,7 +92,8 @@ fn Depot.ask(edit self, id: ParcelId, offered: LockerId, meters: Int) {
     and @lockers.get(offered) is some(other)
     and other.can_serve(parcel.need)
 
-  deadline = @set_alarm(id, @policy.answer_time)
+  deadline = @now + @policy.answer_time
+  @set_alarm(id, deadline)
   @parcels[id].ask(Offer { locker: offered, deadline })
   @lines[offered].push(id)
 

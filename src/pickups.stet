@@ -1,9 +1,6 @@
 // Learns how quickly one locker's parcels are picked up, for each hour of the Polish day.
 import bytes { Bytes }
-import tzdata
-import zone
-
-const poland: zone.Zone = tzdata.load("Europe/Warsaw") else panic("tzdata has Warsaw")
+import ./calendar { next_hour, poland }
 
 // The starting guess weighs as much as this much waiting, so that one early pickup says little.
 const weight_of_guess = 50h
@@ -61,8 +58,7 @@ fn Pickups.hourly_rate(self, hour: Int) -> F64 {
 fn split_by_hour(from: Moment, to: Moment) -> List<(Int, Duration)> {
   var pieces = List<(Int, Duration)>(), start = from
   while start < to {
-    next_hour = Moment.from_seconds((start.seconds().floor_div(3600) + 1) * 3600)
-    end = min(next_hour, to)
+    end = min(next_hour(start), to)
     pieces.push((local_hour(start), end - start))
     start = end
   }

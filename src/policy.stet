@@ -1,15 +1,23 @@
 // The operator's choices. A change applies to the waits that begin after it.
 import cli
+import ./calendar { DaysOff }
 import ./events
 
 pub data Policy {
-  stay: Wait = 48h,        // how long a parcel waits in a locker
-  answer_time: Wait = 1h,  // how long a recipient has to answer an offer
-  look_ahead: Wait = 4h,   // how far ahead to forecast, until a van says when it's due
-  nearby: Meters = 1000,   // how far away an offered locker may be
+  stay: Wait = 48h,           // how long a parcel waits in a locker
+  answer_time: Wait = 1h,     // how long a recipient has to answer an offer
+  look_ahead: Wait = 4h,      // how far ahead to forecast, until a van says when it's due
+  nearby: Meters = 1000,      // how far away an offered locker may be
+  days_off: DaysOff? = none,  // when no vans are expected, such as sun,2027-03-29
 }
 
-pub Policy is cli.Cli { nearby as "--nearby METERS" }
+pub Policy is cli.Cli { nearby as "--nearby METERS", days_off as "--days-off DAYS" }
 
 pub type Wait = Duration where 1s <= it <= 24h * events.horizon_days, "must be from 1s to 720h"
 pub type Meters = Int where it >= 0
+
+// When that much time will have passed, not counting days off.
+pub fn Policy.after_working_time(self, start: Moment, length: Duration) -> Moment {
+  days_off = @days_off else return start + length
+  calendar.count_off(start, length, at => days_off.covers(at))
+}

@@ -1,9 +1,12 @@
 // A short way to tell a depot what happens, and to read what it says.
 import json
+import time
+import ./calendar { DaysOff }
 import ./depot { Depot }
 import ./events { Event }
 import ./ids { LockerId, ParcelId, VanId }
 import ./notices { Notice }
+import ./policy { Policy }
 import ./position { Position }
 import ./sizes { SizeClass }
 
@@ -18,6 +21,22 @@ pub fn Story.new(setup: [Event]) -> Story {
   story
 }
 
+// The same, at a time that's written as for `utc`, and under that policy.
+pub fn Story.at(when: Str, policy: Policy, setup: [Event]) -> Story {
+  var story = Story { depot: Depot.new(), now: utc(when) }
+  story.depot.policy = policy
+  for event in setup { _ = story.tell(event) }
+  story
+}
+
+// Reads a time in 2027 as `in_brief` writes it: "11T06:00Z" in January, or "2027-03-28T05:00Z".
+pub fn utc(when: Str) -> Moment {
+  month = if when.starts_with("2027-") { "" } else { "2027-01-" }
+  time.parse(month + when.replace("Z", ":00Z")) else panic("that isn't a time")
+}
+
+pub fn days_off(days: Str) -> DaysOff { DaysOff.read(days) else panic("those aren't days off") }
+
 // Returns the notices that follow, in brief.
 pub fn Story.tell(edit self, event: Event) -> Text {
   @depot.advance(@now)
@@ -29,6 +48,17 @@ pub fn Story.wait(edit self, time: Duration) -> Text {
   @now += time
   @depot.advance(@now)
   in_brief(@depot.take_notices())
+}
+
+// Returns the notices on the way there, in brief and each after its time.
+pub fn Story.wait_until(edit self, when: Str) -> List<Text> {
+  @now = utc(when)
+  @depot.advance(@now)
+  with_times(@depot.take_notices())
+}
+
+pub fn with_times(notices: [Notice]) -> List<Text> {
+  notices.map(notice => "{shorten("{notice.at}")} {in_brief([notice])}")
 }
 
 // Takes these small parcels all the way into a locker, on a van of their own.
@@ -54,9 +84,11 @@ fn values(node: json.Node) -> Text fails json.Error {
     for member in node.entries() { parts.push(values(member.value)) }
     parts.join(" ")
   } else {
-    text.replace("\"", "").replace("2027-01-", "").replace(":00.000Z", "Z")
+    shorten(text.replace("\"", ""))
   }
 }
+
+fn shorten(text: Str) -> Text { text.replace("2027-01-", "").replace(":00.000Z", "Z") }
 
 // A kind is S, M or L, and then _ if it's low.
 table size_of(letter: u8) -> SizeClass {

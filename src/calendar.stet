@@ -1,0 +1,70 @@
+// The Polish clock, and the days that the operator sets aside on it. Summer time moves that clock
+// by a whole hour, so its hours begin when UTC's do, and time can be gone through hour by hour.
+import time { Date }
+import tzdata
+import zone
+
+pub const poland: zone.Zone = tzdata.load("Europe/Warsaw") else panic("tzdata has Warsaw")
+
+// The first full hour after that moment.
+pub fn next_hour(moment: Moment) -> Moment {
+  Moment.from_seconds((moment.seconds().floor_div(3600) + 1) * 3600)
+}
+
+// The hours that the clock shows since 1970 began. `to_local` would stand still after the year
+// 9999, and a wait that ran past it would never end.
+fn clock_hours(moment: Moment) -> Int {
+  (moment.seconds() + poland.offset_at(moment).seconds).floor_div(3600)
+}
+
+// Days are numbered as by `Date.day_number`.
+fn day_of(moment: Moment) -> Int { clock_hours(moment).floor_div(24) }
+
+// The first moment at which `length` has passed, leaving out the hours that are skipped.
+pub fn count_off(start: Moment, length: Duration, is_skipped: fn(Moment) -> Bool) -> Moment {
+  var at = start, left = length
+  loop {
+    end = next_hour(at)
+    if not is_skipped(at) {
+      if left <= end - at { return at + left }
+      left -= end - at
+    }
+
+    at = end
+  }
+}
+
+type Weekday = mon | tue | wed | thu | fri | sat | sun
+
+// Day 0 was a Thursday.
+fn weekday_of(day: Int) -> Weekday { Weekday.all[(day + Int(Weekday.thu)).floor_mod(7)] }
+
+// The days when no vans are expected.
+pub type DaysOff { weekdays: Set<Weekday>, dates: Set<time.DayNumber> }
+
+pub DaysOff is Shown, FromText {
+  misfit = "must be weekdays and dates, such as sun,2027-03-29, and not all seven weekdays"
+
+  fn text(self) -> Text {
+    weekdays = @weekdays.map(weekday => "{weekday.name}")
+    (weekdays + @dates.map(day => "{Date.from_day_number(day)}")).join(",")
+  }
+
+  fn read(text: Str) -> DaysOff? {
+    var days = DaysOff { weekdays: Set(), dates: Set() }
+    for word in text.split(',') {
+      if Weekday.from_name(word) is some(weekday) {
+        days.weekdays.add(weekday)
+      } else {
+        days.dates.add((try Date.parse(word)).day_number())
+      }
+    }
+
+    if days.weekdays.size == Weekday.all.size { none } else { some(days) }
+  }
+}
+
+pub fn DaysOff.covers(self, moment: Moment) -> Bool {
+  day = day_of(moment)
+  @weekdays.has(weekday_of(day)) or (time.DayNumber.of(day) is some(date) and @dates.has(date))
+}
