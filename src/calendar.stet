@@ -1,4 +1,4 @@
-// The Polish clock, and the days that the operator sets aside on it. Summer time moves that clock
+// The Polish clock, and the hours and days that the operator sets aside on it. Summer time moves it
 // by a whole hour, so its hours begin when UTC's do, and time can be gone through hour by hour.
 import time { Date }
 import tzdata
@@ -32,6 +32,30 @@ pub fn count_off(start: Moment, length: Duration, is_skipped: fn(Moment) -> Bool
 
     at = end
   }
+}
+
+// It's quiet from the first hour until the second, across midnight if need be.
+pub type QuietHours { from: time.Hour, until: time.Hour }
+
+pub QuietHours is Shown, FromText {
+  misfit = "must be two different hours from 0 to 23, such as 22-7"
+
+  fn text(self) -> Text { "{@from}-{@until}" }
+
+  fn read(text: Str) -> QuietHours? {
+    (first, second) = text.cut('-')
+    (from, until) = (try read_hour(first), try read_hour(try second))
+    if from == until { none } else { some(QuietHours { from, until }) }
+  }
+}
+
+fn read_hour(digits: Str) -> time.Hour? {
+  if digits.size > 2 { none } else { time.Hour.of(try digits.parse_digits(10)) }
+}
+
+pub fn QuietHours.covers(self, moment: Moment) -> Bool {
+  hour = clock_hours(moment).floor_mod(24)
+  if @from < @until { @from <= hour < @until } else { hour >= @from or hour < @until }
 }
 
 type Weekday = mon | tue | wed | thu | fri | sat | sun

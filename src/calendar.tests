@@ -1,4 +1,19 @@
-import ./story { days_off, utc }
+import ./story { days_off, quiet, utc }
+
+test "it's quiet from the first hour until the second, in winter and in summer" {
+  (hours, begins, ends) = each(
+    ("22-7", "11T21:00Z", "12T06:00Z"),
+    ("22-07", "2027-07-05T20:00Z", "2027-07-06T05:00Z"),
+    ("13-15", "11T12:00Z", "11T14:00Z"),
+    ("0-23", "11T23:00Z", "12T22:00Z"),
+    ("23-0", "11T22:00Z", "11T23:00Z"),
+    ("22-2", "2027-03-27T21:00Z", "2027-03-28T01:00Z"),  // The clock skips from 2:00 to 3:00.
+    ("2-3", "2027-10-31T00:00Z", "2027-10-31T02:00Z"),   // It shows that hour twice.
+  )
+  expect not quiet(hours).covers(utc(begins) - 1us) and quiet(hours).covers(utc(begins))
+  expect quiet(hours).covers(utc(ends) - 1us) and not quiet(hours).covers(utc(ends))
+  expect QuietHours.read("{quiet(hours)}") == quiet(hours)
+}
 
 test "a day off runs from midnight to midnight in Poland" {
   days = days_off(each("mon", "2027-07-05"))

@@ -172,7 +172,7 @@ fn Depot.start_stay(edit self, id: ParcelId) {
   claim @names_true_doors(old @new_notices.size)
 
   locker = @parcels[id].destination
-  until = @now + @policy.stay
+  until = @policy.end_of_stay(@now)
   @set_alarm(id, until)
   @lockers[locker].set_stay(id, :until(until), @now)
   door = @lockers[locker].door_of(id)

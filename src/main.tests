@@ -114,3 +114,15 @@ test "days off are weekdays and dates that exist, and leave some weekday" with s
     expect_refusal("--days-off", "sun,mon,tue,wed,thu,fri,sat,2027-03-29")
   })
 }
+
+test "quiet hours are two different whole hours from 0 to 23" with scenarios {
+  scenarios.run(main, autostart: false, () => {
+    for hours in ["22-7", "22-07", "0-23", "23-0"] {
+      expect run_command("replay - --quiet {hours}").exit_code == 0
+    }
+
+    for hours in ["", "22", "22-", "-7", "7-7", "7-07", "22-24", "22-7-8", "22-+7", "22:00-7:00"] {
+      expect_refusal("--quiet", hours)
+    }
+  })
+}

@@ -54,6 +54,8 @@ fn Depot.offer_instead_of(edit self, closed: LockerId, id: ParcelId) {
 fn Depot.offer_nearby(edit self, locker: LockerId, crowded_out: [ParcelId]) {
   proved require are_bound_for(@parcels, crowded_out, locker)
 
+  if @policy.is_quiet(@now) { return }
+
   var unasked = crowded_out.filter(id => @parcels[id].may_be_asked())
   if unasked.is_empty() { return }
 
@@ -92,7 +94,7 @@ fn Depot.ask(edit self, id: ParcelId, offered: LockerId, meters: Int) {
     and @lockers.get(offered) is some(other)
     and other.can_serve(parcel.need)
 
-  deadline = @now + @policy.answer_time
+  deadline = @policy.answer_deadline(@now)
   @set_alarm(id, deadline)
   @parcels[id].ask(Offer { locker: offered, deadline })
   @lines[offered].push(id)

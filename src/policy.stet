@@ -1,6 +1,6 @@
 // The operator's choices. A change applies to the waits that begin after it.
 import cli
-import ./calendar { DaysOff }
+import ./calendar { DaysOff, QuietHours }
 import ./events
 
 pub data Policy {
@@ -8,13 +8,32 @@ pub data Policy {
   answer_time: Wait = 1h,     // how long a recipient has to answer an offer
   look_ahead: Wait = 4h,      // how far ahead to forecast, until a van says when it's due
   nearby: Meters = 1000,      // how far away an offered locker may be
+  quiet: QuietHours? = none,  // when no offers are made, such as 22-7
   days_off: DaysOff? = none,  // when no vans are expected, such as sun,2027-03-29
 }
 
-pub Policy is cli.Cli { nearby as "--nearby METERS", days_off as "--days-off DAYS" }
+pub Policy is cli.Cli {
+  nearby as "--nearby METERS", quiet as "--quiet HOURS", days_off as "--days-off DAYS"
+}
 
 pub type Wait = Duration where 1s <= it <= 24h * events.horizon_days, "must be from 1s to 720h"
 pub type Meters = Int where it >= 0
+
+pub fn Policy.is_quiet(self, moment: Moment) -> Bool {
+  @quiet is some(hours) and hours.covers(moment)
+}
+
+// The answer time only counts time that isn't quiet.
+pub fn Policy.answer_deadline(self, asked: Moment) -> Moment {
+  calendar.count_off(asked, @answer_time, at => @is_quiet(at))
+}
+
+// A stay that would end while it's quiet ends when the quiet does.
+pub fn Policy.end_of_stay(self, start: Moment) -> Moment {
+  var end = start + @stay
+  while @is_quiet(end) { end = calendar.next_hour(end) }
+  end
+}
 
 // When that much time will have passed, not counting days off.
 pub fn Policy.after_working_time(self, start: Moment, length: Duration) -> Moment {

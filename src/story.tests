@@ -1,7 +1,7 @@
 // A short way to tell a depot what happens, and to read what it says.
 import json
 import time
-import ./calendar { DaysOff }
+import ./calendar { DaysOff, QuietHours }
 import ./depot { Depot }
 import ./events { Event }
 import ./ids { LockerId, ParcelId, VanId }
@@ -33,6 +33,10 @@ pub fn Story.at(when: Str, policy: Policy, setup: [Event]) -> Story {
 pub fn utc(when: Str) -> Moment {
   month = if when.starts_with("2027-") { "" } else { "2027-01-" }
   time.parse(month + when.replace("Z", ":00Z")) else panic("that isn't a time")
+}
+
+pub fn quiet(hours: Str) -> QuietHours {
+  QuietHours.read(hours) else panic("those aren't quiet hours")
 }
 
 pub fn days_off(days: Str) -> DaysOff { DaysOff.read(days) else panic("those aren't days off") }
