@@ -13,6 +13,21 @@ const courier_slack = 1h
 pub fn Depot.advance(edit self, now: Moment) {
   claim @now == now  // An answer's deadline is held against this.
 
+  while @round_due_by(now) is some(round) {
+    @pass_deadlines(round)
+    @hold_round()
+  }
+
+  @pass_deadlines(now)
+}
+
+pub fn Depot.has_work_by(self, now: Moment) -> Bool {
+  @has_alarm_by(now) or @round_due_by(now) is not none
+}
+
+fn Depot.pass_deadlines(edit self, now: Moment) {
+  claim @now == now
+
   while @has_alarm_by(now) {
     (moment, id) = @alarms.pop_first() else panic("there's an alarm")
     @now = moment
@@ -25,7 +40,7 @@ pub fn Depot.advance(edit self, now: Moment) {
   @now = now
 }
 
-pub fn Depot.has_alarm_by(self, now: Moment) -> Bool {
+fn Depot.has_alarm_by(self, now: Moment) -> Bool {
   @alarms.first() is some(alarm) and alarm.0 <= now
 }
 

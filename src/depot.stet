@@ -13,7 +13,7 @@ import ./policy { Policy }
 import ./room { Room }
 import ./sizes { DoorKind, Need, SizeClass }
 
-part loading, offers, delivery, deadlines, reports, records, directions
+part loading, offers, delivery, deadlines, rounds, reports, records, directions
 
 pub type Depot {
   pub policy: Policy = Policy {},
@@ -31,6 +31,8 @@ pub type Depot {
   new_notices: List<Notice> = [],
   // Where each van that's out last arrived, if it has made a stop.
   last_stops: Map<VanId, LockerId> = Map(),
+  // When the latest morning round was held, so that a clock that's set back can't repeat it.
+  last_round: Moment = Moment.epoch(),
 }
   // Only an arrival or an answer says where a parcel goes, or what it needs.
   claim every method except [handle, add_parcel, take_answer] {

@@ -126,3 +126,17 @@ test "quiet hours are two different whole hours from 0 to 23" with scenarios {
     }
   })
 }
+
+test "a replay holds the rounds that its clock reaches" with scenarios {
+  lines: List<Str> = [
+    `{"at":"2027-01-11T02:00:00Z","type":"locker_added","locker":"A","position":{"lat":52,"lon":21},"doors":[]}`,
+    `{"at":"2027-01-11T02:00:00Z","type":"locker_added","locker":"B","position":{"lat":52.003,"lon":21},"doors":[{"door":1,"size":"small","height":"high"}]}`,
+    `{"at":"2027-01-11T02:00:00Z","type":"parcel_arrived","parcel":"P1","locker":"A","size":"small"}`,
+    `{"at":"2027-01-12T06:00:00Z","type":"time_passed"}`,
+  ]
+  offer = `{"type":"offer","number":1,"at":"2027-01-12T06:00:00.000Z","parcel":"P1","locker":"A","reason":"no_suitable_door","offered":"B","meters":334,"deadline":"2027-01-12T07:00:00.000Z"}`
+  scenarios.run(main, autostart: false, () => {
+    expect run_command("replay - --quiet 22-7 --days-off mon", input: lines.join("\n"))
+      == CommandResult { stdout: "{offer}\n" }
+  })
+}

@@ -25,6 +25,7 @@ pub fn Policy.is_quiet(self, moment: Moment) -> Bool {
 
 // The answer time only counts time that isn't quiet.
 pub fn Policy.answer_deadline(self, asked: Moment) -> Moment {
+  if @quiet is none { return asked + @answer_time }
   calendar.count_off(asked, @answer_time, at => @is_quiet(at))
 }
 
@@ -35,8 +36,26 @@ pub fn Policy.end_of_stay(self, start: Moment) -> Moment {
   end
 }
 
+pub fn Policy.is_day_off(self, moment: Moment) -> Bool {
+  @days_off is some(days) and days.covers(moment)
+}
+
+// There's a round whenever the quiet ends, except on a day off. It may be at `up_to`, but not
+// `after`.
+pub fn Policy.first_round(self, after: Moment, up_to: Moment) -> Moment? {
+  if @quiet is none { return none }
+
+  var at = calendar.next_hour(after)
+  while at <= up_to {
+    if @is_quiet(at - 1h) and not @is_quiet(at) and not @is_day_off(at) { return at }
+    at += 1h
+  }
+
+  none
+}
+
 // When that much time will have passed, not counting days off.
 pub fn Policy.after_working_time(self, start: Moment, length: Duration) -> Moment {
-  days_off = @days_off else return start + length
-  calendar.count_off(start, length, at => days_off.covers(at))
+  if @days_off is none { return start + length }
+  calendar.count_off(start, length, at => @is_day_off(at))
 }

@@ -53,7 +53,7 @@ pub fn run(folder: Path, log: Path?, policy: Policy) {
 fn look_up(state: Desk, query: Query) -> Finding {
   match query {
     :unprinted => :unprinted(copy state.unprinted.first_items(notices_per_write))
-    :is_due(now) => :is_due(state.depot.has_alarm_by(now))
+    :is_due(now) => :is_due(state.depot.has_work_by(now))
   }
 }
 

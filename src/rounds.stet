@@ -1,0 +1,31 @@
+// The morning round, which asks those whose locker looks full once the quiet hours have ended.
+part of depot
+
+// The first round that's still to be held, if it's due by then. An empty depot needs none, which
+// spares a replay those between 1970 and its first event.
+fn Depot.round_due_by(self, now: Moment) -> Moment? {
+  if @parcels.is_empty() { none } else { @policy.first_round(max(@now, @last_round), now) }
+}
+
+// This comes to the same as `offer_if_crowded_out` for each parcel in turn, but looks at each
+// locker just once. An offer joins the back of a line, so it never takes the room of anyone who's
+// in it.
+fn Depot.hold_round(edit self) {
+  @last_round = @now
+
+  var rooms = Map<LockerId, Room>(), crowded_out = List<ParcelId>()
+  for locker, _ in @lockers {
+    outlook = @outlook(locker, @now + @policy.look_ahead)
+    crowded_out.extend(outlook.without_room.filter(id => @parcels[id].may_be_asked()))
+    rooms[locker] = outlook.room
+  }
+
+  for id in crowded_out.sorted_by(each => @parcels[each].rank) {
+    for (meters, offered) in @nearby(@parcels[id].destination) {
+      if rooms[offered].admit(@parcels[id].need) {
+        @ask(id, offered, meters)
+        break
+      }
+    }
+  }
+}
