@@ -20,6 +20,13 @@ fn clock_hours(moment: Moment) -> Int {
 // Days are numbered as by `Date.day_number`.
 fn day_of(moment: Moment) -> Int { clock_hours(moment).floor_div(24) }
 
+// The last moment of the same day.
+pub fn end_of_day(moment: Moment) -> Moment {
+  var midnight = next_hour(moment)
+  while day_of(midnight) == day_of(moment) { midnight += 1h }
+  midnight - 1us
+}
+
 // The first moment at which `length` has passed, leaving out the hours that are skipped.
 pub fn count_off(start: Moment, length: Duration, is_skipped: fn(Moment) -> Bool) -> Moment {
   var at = start, left = length

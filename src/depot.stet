@@ -3,6 +3,7 @@
 import bytes { Bytes }
 import format
 import sorted { SortedSet }
+import ./calendar
 import ./door { Door }
 import ./events { Event, Refusal }
 import ./ids { LockerId, ParcelId, VanId }

@@ -18,7 +18,11 @@ pub data Refused { reason: Text, message: Text }
 pub Message is Json
 pub Reply is Json { tag = :member("result") }
 
-pub type Command = receive(Message, Moment) | set_policy(Policy) | mark_printed(up_to: Int)
+pub type Command =
+  | receive(Message, Moment)
+  | set_policy(Policy)  // Older builds saved this as they started.
+  | mark_printed(up_to: Int)
+  | start(Policy, Moment)
 
 pub Command is Bytes
 
@@ -54,6 +58,10 @@ pub fn Desk.execute(edit self, command: Command) -> Reply {
     :receive(message, now) => return @receive(message, now)
     :set_policy(policy) => @depot.policy = policy
     :mark_printed(up_to) => @unprinted.retain(notice => notice.number > up_to)
+    :start(policy, now) => {
+      @depot.resume(policy, now)
+      @unprinted.append(@depot.take_notices())
+    }
   }
 
   :accepted(Accepted {})

@@ -36,8 +36,12 @@ pub fn Policy.end_of_stay(self, start: Moment) -> Moment {
   end
 }
 
-pub fn Policy.is_day_off(self, moment: Moment) -> Bool {
+fn Policy.is_day_off(self, moment: Moment) -> Bool {
   @days_off is some(days) and days.covers(moment)
+}
+
+pub fn Policy.allows_round(self, moment: Moment) -> Bool {
+  @quiet is not none and not @is_quiet(moment) and not @is_day_off(moment)
 }
 
 // There's a round whenever the quiet ends, except on a day off. It may be at `up_to`, but not
@@ -47,7 +51,7 @@ pub fn Policy.first_round(self, after: Moment, up_to: Moment) -> Moment? {
 
   var at = calendar.next_hour(after)
   while at <= up_to {
-    if @is_quiet(at - 1h) and not @is_quiet(at) and not @is_day_off(at) { return at }
+    if @is_quiet(at - 1h) and @allows_round(at) { return at }
     at += 1h
   }
 

@@ -7,6 +7,18 @@ fn Depot.round_due_by(self, now: Moment) -> Moment? {
   if @parcels.is_empty() { none } else { @policy.first_round(max(@now, @last_round), now) }
 }
 
+// Moves the clock over a time when the worker was stopped, and takes on its new options. The rounds
+// that it missed aren't backdated, since their offers would lapse unseen.
+pub fn Depot.resume(edit self, take policy: Policy, now: Moment) {
+  // New quiet hours may have ended meanwhile too, but a day that has had its round missed nothing.
+  since = max(@now, calendar.end_of_day(@last_round))
+  has_missed = @round_due_by(now) is not none or policy.first_round(since, now) is not none
+
+  @pass_deadlines(now)
+  @policy = policy
+  if has_missed and @policy.allows_round(now) { @hold_round() }
+}
+
 // This comes to the same as `offer_if_crowded_out` for each parcel in turn, but looks at each
 // locker just once. An offer joins the back of a line, so it never takes the room of anyone who's
 // in it.

@@ -161,3 +161,76 @@ test "a clock that's set back doesn't repeat a round" {
   expect day.wait_until("11T08:00Z").size == 2
   expect day.wait(-3h) == "" and day.wait(3h) == ""
 }
+
+// Stops the depot's worker where its clock stands, and starts it again.
+fn Story.restart(edit self, when: Str, policy: Policy = nights()) -> List<Text> {
+  @now = story.utc(when)
+  @depot.resume(policy, @now)
+  story.with_times(@depot.take_notices()).filter(line => not line.ends_with("no_van"))
+}
+
+// It's 3:00 on a Monday, and P2 has no room.
+fn waiting_overnight(policy: Policy = nights()) -> Story {
+  var day = two_lockers("11T02:00Z", "S", policy)
+  day.expect_no_offers("P1 P2", "A")
+  day
+}
+
+test "a worker that missed any rounds holds one as it starts, and a restart doesn't repeat it" {
+  (back, deadline) =
+    each(("11T06:00Z", "11T07:00Z"), ("11T09:10Z", "11T10:10Z"), ("14T20:30Z", "15T06:30Z"))
+  var day = waiting_overnight()
+  expect day.restart(back) == ["{back} offer P2 A locker_full B 334 {deadline}"]
+  _ = day.wait_until(deadline)
+  expect day.restart(deadline).is_empty() and day.wait(1m) == ""
+}
+
+test "it doesn't if it missed none, or if it's quiet or a day off, and the next is on time" {
+  policy = Policy { ..nights(), days_off: days_off("tue") }
+  (back, next) = each(("11T05:59Z", "11T"), ("11T21:00Z", "13T"), ("12T12:00Z", "13T"))
+  var day = waiting_overnight(policy)
+  expect day.restart(back, policy).is_empty()
+  expect day.wait_until("{next}06:00Z").filter(line => line.contains("offer"))
+    == ["{next}06:00Z offer P2 A locker_full B 334 {next}07:00Z"]
+}
+
+test "a day off's round isn't one that was missed" {
+  policy = Policy { quiet: quiet("1-15"), days_off: days_off("sun") }
+  var day = two_lockers("17T02:00Z", "S", policy)
+  day.expect_no_offers("P1 P2", "A")
+  expect day.restart("17T23:30Z", policy).is_empty()
+}
+
+test "the deadlines of an outage keep their times, and come before its round" {
+  var day = two_lockers("11T20:30Z", "S")
+  for name in ["P1", "P2"] { _ = day.tell(parcel(name, "A")) }
+  expect day.restart("12T07:00Z")
+    == ["12T06:30Z offer_closed P2 B no_answer", "12T07:00Z offer P2 A locker_full B 334 12T08:00Z"]
+}
+
+test "a round was missed if either the old or the new hours ended in the outage" {
+  (before, after) = each(("22-9", "22-7"), ("22-7", "22-2"))
+  var day = waiting_overnight(Policy { quiet: quiet(before) })
+  expect day.restart("11T07:00Z", Policy { quiet: quiet(after) })
+    == ["11T07:00Z offer P2 A locker_full B 334 11T08:00Z"]
+}
+
+test "later hours don't repeat that day's round, and there's none without quiet hours" {
+  var day = waiting_overnight()
+  expect day.wait_until("11T07:00Z").size == 2
+  expect day.restart("11T09:00Z", Policy { quiet: quiet("22-9") }).is_empty()
+  expect day.restart("13T09:00Z", Policy {}).is_empty()
+}
+
+test "other values leave running deadlines alone" {
+  var day = two_lockers("11T20:30Z", "S")
+  day.deliver("OLD", "A")
+  expect day.tell(parcel("P1", "A")) == "offer P1 A locker_full B 334 12T06:30Z"
+  policy = Policy { quiet: quiet("1-23"), days_off: days_off("mon,tue,wed") }
+  expect day.restart("11T20:45Z", each(policy, Policy {})).is_empty()
+  expect day.wait_until("13T21:00Z") == [
+    "12T06:30Z offer_closed P1 B no_answer",
+    "13T02:30Z delayed P1 A no_van",
+    "13T20:30Z expired OLD A",
+  ]
+}

@@ -71,8 +71,9 @@ fn serve_until_stopped(folder: Path, log: Path?, policy: Policy) {
 }
 
 fn serve(folder: Path, log: Path?, policy: Policy) {
-  _ = execute(:set_policy(policy))
+  // This comes first, since starting can add notices that no worker has begun to write.
   was_interrupted = not next_batch().is_empty()
+  _ = execute(:start(policy, Clock.now()))
 
   // From here on, a log line that isn't read in time is dropped, so that it can't hold up senders.
   _serving = serving.begin()

@@ -333,3 +333,78 @@ test "a sender needs a worker, and a folder can have only one" {
     expect send([:time_passed]).exit_code == 0
   })
 }
+
+// The machine's clock starts just after 10:00 in Poland, on Monday 1 March.
+fn start_in_quiet_hours() -> HostProcess { start_worker("--quiet 9-11") }
+
+fn offer_times(told: [Notice]) -> List<Text> {
+  told.filter(notice => notice.news.value is :offer(_)).map(notice => "{notice.at}".first_bytes(16))
+}
+
+test "the worker holds the round unprompted, and doesn't repeat it after a stop or a crash" {
+  with_machine(() => {
+    first = start_in_quiet_hours()
+    make_offer()
+    expect printed(first).is_empty()
+    scenarios.move_clock(1h)
+    wait(30s)
+    expect offer_times(printed(first)) == ["2027-03-01T10:00"] and outcomes(first) == [:no_answer]
+
+    if each(false, true) { stop(first) } else { power_loss() }
+    second = start_in_quiet_hours()
+    wait(5s)
+    expect second.stdout() == ""
+  })
+}
+
+test "after missing rounds it holds one as it starts, in time to be answered" {
+  with_machine(() => {
+    first = start_in_quiet_hours()
+    make_offer()
+    if each(false, true) { stop(first) } else { power_loss() }
+    scenarios.move_clock(27h)
+
+    second = start_in_quiet_hours()
+    expect offer_times(printed(second)) == ["2027-03-02T12:00"]
+    expect second.stdout() == notices.as_lines(printed(second))
+    expect send([yes()]).exit_code == 0
+  })
+}
+
+test "senders who act together as the quiet ends all come after the round" {
+  with_machine(() => {
+    process = start_in_quiet_hours()
+    make_offer()
+    scenarios.move_clock(1h)
+    sim.set_max_delay(100ms)
+    simulate(only: [], () => {
+      racing = [parcel("P2", "A", "L"), parcel("P3", "B", "L")]
+      expect tasks.map(racing, event => send([event]).exit_code) == [0, 0]
+    })
+
+    wait(1s)
+    asked = printed(process).filter_map(notice => {
+      if notice.news.value is :offer(question) { some(question.parcel) } else { none }
+    })
+
+    expect asked == [ParcelId("P1")]
+  })
+}
+
+test "whatever fails as the worker starts, a missed round is held just once" {
+  set_time_limit(120s)
+  with_machine(() => {
+    first = start_in_quiet_hours()
+    make_offer()
+    stop(first)
+    scenarios.move_clock(3h)
+
+    options = "--quiet 9-11 --log notices.log"
+    simulate(() => { _ = start_worker(options) })
+    power_loss()
+    _ = start_worker(options)
+    var logged = readable(log_text()).sorted_by(notice => notice.number)
+    logged.dedup()
+    expect offer_times(logged).size == 1
+  })
+}
