@@ -1,9 +1,39 @@
 // Follows the events and the notices from outside, as an inspector would, and checks the rules in
 // NOTES.md. It calls none of the planner's code.
+import tzdata
+import zone
 import ./events { Event, NewDoor, NewParcel }
 import ./ids { LockerId, ParcelId, VanId }
 import ./notices { Notice }
 import ./policy { Policy }
+
+const warsaw: zone.Zone = tzdata.load("Europe/Warsaw") else panic("tzdata has Warsaw")
+
+// Every time in an audit is a multiple of this, so the auditor can simply count them.
+pub const tick = 10m
+
+// The hours of the clock that are quiet, and the weekdays and dates that are off.
+pub data TimeOff { hours: List<Int> = [], days: List<Text> = [] }
+
+fn TimeOff.is_quiet(self, at: Moment) -> Bool { @hours.has(warsaw.to_local(at).time.hour) }
+
+fn TimeOff.is_day_off(self, at: Moment) -> Bool {
+  if @days.is_empty() { return false }
+  date = warsaw.to_local(at).date
+  @days.has(weekdays[date.weekday() - 1]) or @days.has("{date}")
+}
+
+const weekdays: List<Text> = ["mon", "tue", "wed", "thu", "fri", "sat", "sun"]
+
+fn count_ticks(start: Moment, length: Duration, counts: fn(Moment) -> Bool) -> Moment {
+  var at = start, counted = 0s
+  while counted < length {
+    if counts(at) { counted += tick }
+    at += tick
+  }
+
+  at
+}
 
 type Place = depot | van(VanId) | door(VanId, Int)
 data SeenDoor { built: NewDoor, is_broken: Bool = false, parcel: ParcelId? = none }
@@ -13,6 +43,7 @@ data SeenOffer { locker: LockerId, deadline: Moment, joined: Int }
 
 data SeenParcel {
   label: NewParcel,
+  arrived: Int,
   joined: Int,
   place: Place = :depot,
   offer: SeenOffer? = none,
@@ -26,6 +57,9 @@ data SeenParcel {
 
 pub type Auditor {
   policy: Policy,
+  time_off: TimeOff,
+  now: Moment = Moment.epoch(),
+  last_round: Moment = Moment.epoch(),
   doors: Map<(LockerId, Int), SeenDoor> = Map(),
   parcels: Map<ParcelId, SeenParcel> = Map(),
   last_stops: Map<VanId, LockerId> = Map(),  // Where each van last arrived on its present trip.
@@ -34,12 +68,50 @@ pub type Auditor {
   last_number: Int = 0,
   pub readonly doors_given: Int = 0,
   pub readonly redirected: Int = 0,
+  pub readonly asked_in_rounds: Int = 0,
 }
 
-pub fn Auditor.new(policy: Policy) -> Auditor { Auditor { policy } }
+pub fn Auditor.new(policy: Policy, time_off: TimeOff) -> Auditor { Auditor { policy, time_off } }
+
+// The round that has to be held on the way to that time, if any.
+pub fn Auditor.round_by(self, now: Moment) -> Moment? {
+  if @parcels.is_empty() { return none }
+  var at = max(@now, @last_round) + tick
+  while at <= now {
+    has_ended = @time_off.is_quiet(at - tick) and not @time_off.is_quiet(at)
+    if has_ended and not @time_off.is_day_off(at) { return at }
+    at += tick
+  }
+
+  none
+}
+
+// Takes the notices up to a round's moment, which have to end with its offers, oldest parcel first.
+pub fn Auditor.follow_round(edit self, now: Moment, told: [Notice]) {
+  first = told.find_where(notice => notice.news.value is :offer(_)) else told.size
+  @follow(:time_passed, now, told[..first])
+
+  var arrivals = List<Int>()
+  for notice in told[first..] {
+    :offer(asked) = notice.news.value else panic("a round only makes offers")
+    expect notice.at == now
+    arrivals.push(@parcels[asked.parcel].arrived)
+    @note_notice(notice)
+  }
+
+  expect arrivals.is_sorted()
+  @check_stranded(@parcels.keys())
+  @last_round = now
+  @asked_in_rounds += arrivals.size
+}
+
+fn Auditor.van_due(self, since: Moment) -> Moment {
+  count_ticks(since, 30h, at => not @time_off.is_day_off(at))
+}
 
 // Takes an event that was accepted, and the notices that it led to.
 pub fn Auditor.follow(edit self, event: Event, now: Moment, told: [Notice]) {
+  @now = now
   @just_placed.clear()
   served_before = @parcels.filter_map((id, parcel) => {
     if @can_serve(parcel.label.locker, parcel.label) { some(id) } else { none }
@@ -54,7 +126,11 @@ pub fn Auditor.follow(edit self, event: Event, now: Moment, told: [Notice]) {
   }
 
   if event is :van_arrived(visit) { @check_visit(visit, told) }
-  if event is :door_broken(_) { @check_stranded(served_before) }
+  if event is :door_broken(_) and not @time_off.is_quiet(now) { @check_stranded(served_before) }
+  if event is :time_passed {
+    expect not told.any(notice => notice.news.value is :offer(_))
+  }
+
   @check_deadlines(now)
   @check_open_offers()
 }
@@ -67,7 +143,12 @@ fn Auditor.note_event(edit self, event: Event, now: Moment, told: [Notice]) {
     }
     :parcel_arrived(label) => {
       expect not @parcels.has(label.parcel)
-      @parcels[label.parcel] = SeenParcel { label, joined: @steps, news_due: now + 30h }
+      @parcels[label.parcel] = SeenParcel {
+        label,
+        arrived: @steps,
+        joined: @steps,
+        news_due: @van_due(now),
+      }
     }
     :answered(answer) => {
       edit parcel = @parcels[answer.parcel]
@@ -151,7 +232,9 @@ fn Auditor.note_notice(edit self, notice: Notice) {
     :offer(asked) => {
       expect @parcels[asked.parcel].offer is none and @parcels[asked.parcel].place == :depot
       expect not @parcels[asked.parcel].has_declined
-      expect asked.deadline == notice.at + @policy.answer_time
+      expect not @time_off.is_quiet(notice.at)
+      expect asked.deadline
+        == count_ticks(notice.at, @policy.answer_time, at => not @time_off.is_quiet(at))
       @parcels[asked.parcel].offer = SeenOffer {
         locker: asked.offered,
         deadline: asked.deadline,
@@ -160,12 +243,15 @@ fn Auditor.note_notice(edit self, notice: Notice) {
     }
     // A recall closes the offer of a parcel that has just left.
     :offer_closed(closed) => if edit @parcels.get(closed.parcel) is some(parcel) {
+      if closed.outcome is :no_answer { expect parcel.offer?.deadline == notice.at }
       parcel.offer = none
     }
     :ready(ready) => {
       door = @doors[(ready.locker, ready.door)]
       expect door.parcel == ready.parcel and not door.is_broken
-      expect @parcels[ready.parcel].is_deposited and ready.until == notice.at + @policy.stay
+      var end = notice.at + @policy.stay
+      while @time_off.is_quiet(end) { end += tick }
+      expect @parcels[ready.parcel].is_deposited and ready.until == end
       @parcels[ready.parcel].stay_ends = ready.until
     }
     :expired(about) => {
@@ -183,9 +269,9 @@ fn Auditor.note_notice(edit self, notice: Notice) {
     :report(report) => { expect report.line == @line_of(report.locker) }
     :delayed(delay) => {
       expect @is_true(delay)
-      edit parcel = @parcels[delay.parcel]
-      awaits_van = parcel.place is :depot and delay.reason is not :no_van
-      parcel.news_due = if awaits_van { some(notice.at + 30h) } else { none }
+      if delay.reason is :no_van { expect @parcels[delay.parcel].news_due == notice.at }
+      awaits_van = @parcels[delay.parcel].place is :depot and delay.reason is not :no_van
+      @parcels[delay.parcel].news_due = if awaits_van { some(@van_due(notice.at)) } else { none }
     }
   }
 }
@@ -254,10 +340,10 @@ fn Auditor.check_open_offers(self) {
   }
 }
 
-// Nobody who has just lost their last suitable door goes unasked while another locker has one to
+// None of these who has no suitable door goes unasked while another locker has one to
 // spare, whatever its line may need. It takes every locker to be within reach.
-fn Auditor.check_stranded(self, served_before: [ParcelId]) {
-  for id in served_before {
+fn Auditor.check_stranded(self, ids: [ParcelId]) {
+  for id in ids {
     parcel = @parcels[id]
     if @can_serve(parcel.label.locker, parcel.label) or parcel.place is not :depot { continue }
     if parcel.offer is not none or parcel.has_declined { continue }

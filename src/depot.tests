@@ -1,6 +1,6 @@
 // Throws events at a small, crowded depot in any order, while the auditor watches.
 import random
-import ./auditor { Auditor }
+import ./auditor { Auditor, TimeOff, tick }
 import ./story { about, arrives, departs, door, locker, parcel, returns, takes_out }
 
 fn one_of(edit rng: random.Rng, words: Str) -> Text {
@@ -36,13 +36,40 @@ fn random_event(edit rng: random.Rng) -> Event {
   }
 }
 
-fn audit(seed: u64, steps: Int) -> Auditor {
-  var rng = random.new(seed), planner = Depot.new(), now = story.start
-  planner.policy = Policy { stay: 10h, answer_time: 20h }
-  var watcher = Auditor.new(planner.policy)
+// A round in the ticket's words: after the deadlines, each parcel in turn is treated as if it had
+// just arrived.
+fn plain_round(take planner: Depot, round: Moment) -> Depot {
+  planner.pass_deadlines(round)
+  in_order = planner.parcels.values().sorted_by(each => each.rank).map(each => each.id)
+  for id in in_order { planner.offer_if_crowded_out(id) }
+
+  // Nobody was passed over, so going through them again asks nobody.
+  told = planner.new_notices.size
+  for id in in_order { planner.offer_if_crowded_out(id) }
+  expect planner.new_notices.size == told
+  planner
+}
+
+fn audit(
+  seed: u64,
+  steps: Int,
+  policy: Policy = Policy { stay: 10h, answer_time: 20h },
+  time_off: TimeOff = TimeOff {},
+  start: Moment = story.start,
+) -> Auditor {
+  var rng = random.new(seed), planner = Depot.new(), now = start
+  planner.policy = policy
+  var watcher = Auditor.new(policy, time_off)
   lockers = [locker("A", "S M_", 0), locker("B", "S_ M L", 400), locker("C", "S S L_ M", 900)]
   for step in 0..steps {
-    now += 10m * (rng.below(7) - 1)  // Now and then the clock is set back.
+    now += tick * (rng.below(7) - 1)  // Now and then the clock is set back.
+    if watcher.round_by(now) is some(round) {
+      expected = plain_round(planner, round)
+      planner.advance(round)
+      expect planner.new_notices == expected.new_notices and planner.lines == expected.lines
+      watcher.follow_round(round, planner.take_notices())
+    }
+
     planner.advance(now)
     watcher.follow(:time_passed, now, planner.take_notices())
 
@@ -63,4 +90,33 @@ test "no order of events breaks a rule" (seed: u64) { expect audit(seed, 1000).d
 test "nor does a long run, with many doors given and parcels redirected" {
   watcher = audit(1, 30_000)
   expect watcher.doors_given > 200 and watcher.redirected > 30
+}
+
+test "nor do any quiet hours and days off, as the clock changes" (seed: u64) {
+  var rng = random.new(seed), time_off = TimeOff {}
+  (from, length) = (rng.below(24), rng.below(24))
+  for hour in from..from + length { time_off.hours.push(hour % 24) }
+  for _ in 0..rng.below(4) {
+    time_off.days.push(one_of(edit rng, "mon wed sat sun 2027-03-28 2027-03-30 2027-10-31"))
+  }
+
+  policy = Policy {
+    stay: 10h,
+    answer_time: tick * (1 + rng.below(30)),
+    quiet: if length == 0 { none } else { some(story.quiet("{from}-{(from + length) % 24}")) },
+    days_off: if time_off.days.is_empty() {
+      none
+    } else {
+      some(story.days_off(time_off.days.join(",")))
+    },
+  }
+
+  start = story.utc(one_of(edit rng, "2027-03-24T00:00Z 2027-10-27T00:00Z"))
+  expect audit(seed, 1000, policy, time_off, start).doors_given > 0
+}
+
+test "nor does a year of nights and Sundays, with many asked in its rounds" {
+  policy = Policy { stay: 10h, quiet: story.quiet("22-7"), days_off: story.days_off("sun") }
+  time_off = TimeOff { hours: [22, 23, 0, 1, 2, 3, 4, 5, 6], days: ["sun"] }
+  expect audit(1, 30_000, policy, time_off).asked_in_rounds > 50
 }
