@@ -27,12 +27,33 @@ pub fn end_of_day(moment: Moment) -> Moment {
   midnight - 1us
 }
 
-// The first moment at which `length` has passed, leaving out the hours that are skipped.
-pub fn count_off(start: Moment, length: Duration, is_skipped: fn(Moment) -> Bool) -> Moment {
+// Whole hours of the clock that a wait doesn't count.
+pub trait Pause { covers(self, moment: Moment) -> Bool }
+
+// The microseconds between two moments, outside the pause.
+pub spec fn counted<T: Pause>(from: Moment, to: Moment, pause: T) -> Int {
+  decreases to.micros() - from.micros()
+
+  if to <= from { return 0 }
+  end = min(from + (1h - 1us * from.micros().floor_mod(3_600_000_000)), to)
+  counted(end, to, pause) + if pause.covers(from) { 0 } else { end.micros() - from.micros() }
+}
+
+// The first moment at which `length` has passed outside the pause.
+pub fn count_off<T: Pause>(start: Moment, length: Duration, pause: T) -> Moment {
+  claim if length > 0s { counted(start, result, pause) == length.micros() }
+
   var at = start, left = length
   loop {
+    invariant if length > 0s { 0s < left <= length }
+    invariant every to: Moment {
+      if length > 0s and to >= at {
+        counted(start, to, pause) == length.micros() - left.micros() + counted(at, to, pause)
+      }
+    }
+
     end = next_hour(at)
-    if not is_skipped(at) {
+    if not pause.covers(at) {
       if left <= end - at { return at + left }
       left -= end - at
     }
@@ -60,9 +81,11 @@ fn read_hour(digits: Str) -> time.Hour? {
   if digits.size > 2 { none } else { time.Hour.of(try digits.parse_digits(10)) }
 }
 
-pub fn QuietHours.covers(self, moment: Moment) -> Bool {
-  hour = clock_hours(moment).floor_mod(24)
-  if @from < @until { @from <= hour < @until } else { hour >= @from or hour < @until }
+pub QuietHours is Pause {
+  fn covers(self, moment: Moment) -> Bool {
+    hour = clock_hours(moment).floor_mod(24)
+    if @from < @until { @from <= hour < @until } else { hour >= @from or hour < @until }
+  }
 }
 
 type Weekday = mon | tue | wed | thu | fri | sat | sun
@@ -95,7 +118,9 @@ pub DaysOff is Shown, FromText {
   }
 }
 
-pub fn DaysOff.covers(self, moment: Moment) -> Bool {
-  day = day_of(moment)
-  @weekdays.has(weekday_of(day)) or (time.DayNumber.of(day) is some(date) and @dates.has(date))
+pub DaysOff is Pause {
+  fn covers(self, moment: Moment) -> Bool {
+    day = day_of(moment)
+    @weekdays.has(weekday_of(day)) or (time.DayNumber.of(day) is some(date) and @dates.has(date))
+  }
 }

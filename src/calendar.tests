@@ -37,5 +37,5 @@ test "days off are saved as text that reads back" {
 
 test "a wait that runs past the year 9999 still ends" {
   friday = time.parse("9999-12-31T12:00:00Z") else panic("that's a time")
-  expect count_off(friday, 30h, at => days_off("fri").covers(at)) == friday + 41h
+  expect count_off(friday, 30h, days_off("fri")) == friday + 41h
 }

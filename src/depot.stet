@@ -294,6 +294,14 @@ fn Depot.forget(edit self, id: ParcelId) {
 }
 
 fn Depot.tell(edit self, take news: News) {
+  // No offer is made in quiet hours, and each gives the whole answer time outside them.
+  proved require if news is :offer(question) {
+    not @policy.is_quiet(@now) and @policy.leaves_answer_time(@now, question.deadline)
+  }
+
+  // Nobody is told of a stay that ends in quiet hours.
+  proved require if news is :ready(ready) { not @policy.is_quiet(ready.until) }
+
   @notice_count += 1
   @new_notices.push(Notice { number: @notice_count, at: @now, news: format.Flat(news) })
 }

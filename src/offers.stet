@@ -89,6 +89,7 @@ fn Depot.nearby(self, locker: LockerId) -> List<(Int, LockerId)> {
 }
 
 fn Depot.ask(edit self, id: ParcelId, offered: LockerId, meters: Int) {
+  proved require not @policy.is_quiet(@now)
   proved require @parcels.get(id)?.destination != offered
   proved require @parcels.get(id) is some(parcel)
     and @lockers.get(offered) is some(other)

@@ -23,14 +23,24 @@ pub fn Policy.is_quiet(self, moment: Moment) -> Bool {
   @quiet is some(hours) and hours.covers(moment)
 }
 
+pub spec fn Policy.leaves_answer_time(self, asked: Moment, deadline: Moment) -> Bool {
+  opaque
+  quiet = @quiet else return deadline == asked + @answer_time
+  calendar.counted(asked, deadline, quiet) == @answer_time.micros()
+}
+
 // The answer time only counts time that isn't quiet.
 pub fn Policy.answer_deadline(self, asked: Moment) -> Moment {
-  if @quiet is none { return asked + @answer_time }
-  calendar.count_off(asked, @answer_time, at => @is_quiet(at))
+  claim @leaves_answer_time(asked, result)
+
+  quiet = @quiet else return asked + @answer_time
+  calendar.count_off(asked, @answer_time, quiet)
 }
 
 // A stay that would end while it's quiet ends when the quiet does.
 pub fn Policy.end_of_stay(self, start: Moment) -> Moment {
+  claim result >= start + @stay and not @is_quiet(result)
+
   var end = start + @stay
   while @is_quiet(end) { end = calendar.next_hour(end) }
   end
@@ -47,6 +57,8 @@ pub fn Policy.allows_round(self, moment: Moment) -> Bool {
 // There's a round whenever the quiet ends, except on a day off. It may be at `up_to`, but not
 // `after`.
 pub fn Policy.first_round(self, after: Moment, up_to: Moment) -> Moment? {
+  claim if result is some(round) { after < round <= up_to and @allows_round(round) }
+
   if @quiet is none { return none }
 
   var at = calendar.next_hour(after)
@@ -60,6 +72,6 @@ pub fn Policy.first_round(self, after: Moment, up_to: Moment) -> Moment? {
 
 // When that much time will have passed, not counting days off.
 pub fn Policy.after_working_time(self, start: Moment, length: Duration) -> Moment {
-  if @days_off is none { return start + length }
-  calendar.count_off(start, length, at => @is_day_off(at))
+  days_off = @days_off else return start + length
+  calendar.count_off(start, length, days_off)
 }

@@ -4,6 +4,8 @@ part of depot
 // The first round that's still to be held, if it's due by then. An empty depot needs none, which
 // spares a replay those between 1970 and its first event.
 fn Depot.round_due_by(self, now: Moment) -> Moment? {
+  claim if result is some(round) { @last_round < round <= now and @policy.allows_round(round) }
+
   if @parcels.is_empty() { none } else { @policy.first_round(max(@now, @last_round), now) }
 }
 
@@ -23,21 +25,36 @@ pub fn Depot.resume(edit self, take policy: Policy, now: Moment) {
 // locker just once. An offer joins the back of a line, so it never takes the room of anyone who's
 // in it.
 fn Depot.hold_round(edit self) {
+  proved require @policy.allows_round(@now)
+
   @last_round = @now
 
   var rooms = Map<LockerId, Room>(), crowded_out = List<ParcelId>()
   for locker, _ in @lockers {
+    invariant promise_only_working_doors(rooms, @lockers)
+
     outlook = @outlook(locker, @now + @policy.look_ahead)
     crowded_out.extend(outlook.without_room.filter(id => @parcels[id].may_be_asked()))
     rooms[locker] = outlook.room
   }
 
   for id in crowded_out.sorted_by(each => @parcels[each].rank) {
+    invariant promise_only_working_doors(rooms, @lockers)
+
     for (meters, offered) in @nearby(@parcels[id].destination) {
+      invariant promise_only_working_doors(rooms, @lockers)
+
       if rooms[offered].admit(@parcels[id].need) {
         @ask(id, offered, meters)
         break
       }
     }
+  }
+}
+
+spec fn promise_only_working_doors(rooms: Map<LockerId, Room>, lockers: Lockers) -> Bool {
+  every name, room in rooms {
+    lockers.get(name) is some(locker)
+      and every need: Need { room.is_full_for(need) or locker.can_serve(need) }
   }
 }
