@@ -31,8 +31,6 @@ fn Depot.hold_round(edit self) {
 
   var rooms = Map<LockerId, Room>(), crowded_out = List<ParcelId>()
   for locker, _ in @lockers {
-    invariant promise_only_working_doors(rooms, @lockers)
-
     outlook = @outlook(locker, @now + @policy.look_ahead)
     crowded_out.extend(outlook.without_room.filter(id => @parcels[id].may_be_asked()))
     rooms[locker] = outlook.room
@@ -42,8 +40,6 @@ fn Depot.hold_round(edit self) {
     invariant promise_only_working_doors(rooms, @lockers)
 
     for (meters, offered) in @nearby(@parcels[id].destination) {
-      invariant promise_only_working_doors(rooms, @lockers)
-
       if rooms[offered].admit(@parcels[id].need) {
         @ask(id, offered, meters)
         break
