@@ -1,9 +1,10 @@
 # Notes
 
 ## Open questions
-- **Should a restart that ends the quiet early hold a round?** Say the worker is stopped at 8:00 under
-  `--quiet 22-9`, and started at once with `22-7` or with no `--quiet`. No round fell due meanwhile, so
-  it holds none. Those who came in the night wait for the next round, or for a van to leave them behind.
+- **Is it too late to ask for a low door once the courier has been given a high one?** The ticket accepts
+  `low_door_asked` until the deposit is confirmed. But the parcel may be behind that door already, so
+  keeping the door would break rule 2, and freeing it could break rule 1. So it's refused as `too_late`
+  while a high door is kept for the parcel. It can be asked again after a `not_deposited`, under a new `id`.
 
 These are settled, by the owner:
 - Events and notices are JSON lines. Something else has to send offers to recipients, and check that
@@ -18,10 +19,12 @@ These are settled, by the owner:
 - Deadlines run through an outage, so an offer or a stay can end before its recipient is told of it.
 - A parcel waits for an expired parcel's door, even if a larger one is empty, and comes back if the
   courier doesn't empty it.
+- A restart that ends the quiet early, such as from `22-9` to `22-7` at 8:00, holds no round. Those who
+  came in the night wait for the next round, or for a van to leave them behind.
 
 ## Rules that must always hold
 1. My parcel is only given a compartment that is empty and working, and that it fits.
-2. If I asked for a low door, I never get a high one.
+2. If I asked for a low door, on arrival or in a later request that was accepted, I never get a high one.
 3. My parcel never goes to another locker unless I said yes to that locker, in time. Silence isn't a yes.
 4. No parcel is lost or in two places: it's at the depot, on one van or behind one door.
 5. If a van leaves without my parcel, or brings it back, the depot is told why.
@@ -35,6 +38,8 @@ These are settled, by the owner:
 11. I always get the whole answer time outside quiet hours, unless I answer or the offer is withdrawn.
     Those are the hours and the time that applied when I was asked.
 12. After each round, nobody whom it could have asked was passed over.
+13. Asking for a low door never costs me my place in my locker's line.
+14. Asking for a low door twice is the same as asking once.
 
 ## Other rules
 - A van is loaded for the doors that are expected to be free when it's due, less what other vans are
@@ -70,6 +75,11 @@ These are settled, by the owner:
   as working. If the parcel is bound there, its recipient is offered a nearby locker. If it was offered
   that locker, the offer is withdrawn, and a new one is made if no room is expected at its own. It gets
   no `delayed`, and its 30 hours for `no_van` run on. Reporting a broken door again does nothing.
+- A later request for a low door withdraws an open offer of a locker where no working low door fits the
+  parcel (rule 8), even in quiet hours, and gives up the place in that line. The recipient is then asked
+  as if they'd had no offer. If such a door is merely taken, the offer stays open.
+- Once a deposit is confirmed, `low_door_asked` is `too_late` even if the door is low, or was asked for.
+- A `door_pending` doesn't make it too late. If the door that's emptied is high, the parcel doesn't get it.
 - Someone who has said no isn't asked again about that parcel.
 - An answer's time is when the worker gets it.
 - A new `--stay`, `--answer-time`, `--quiet` or `--days-off` only applies to the waits that begin after it.
