@@ -150,6 +150,7 @@ fn Auditor.note_event(edit self, event: Event, now: Moment, told: [Notice]) {
         news_due: @van_due(now),
       }
     }
+    :low_door_asked(about) => @parcels[about.parcel].label.low_door = true
     :answered(answer) => {
       edit parcel = @parcels[answer.parcel]
       offer = parcel.offer.take() else panic("an answer was accepted with no offer open")

@@ -14,7 +14,7 @@ import ./policy { Policy }
 import ./room { Room }
 import ./sizes { DoorKind, Need, SizeClass }
 
-part loading, offers, delivery, deadlines, rounds, reports, records, directions
+part loading, offers, low_doors, delivery, deadlines, rounds, reports, records, directions
 
 pub type Depot {
   pub policy: Policy = Policy {},
@@ -207,6 +207,7 @@ pub fn Depot.handle(edit self, event: Event) {
     :locker_added(new) => @add_locker(new)
     :parcel_arrived(new) => @add_parcel(new)
     :parcel_recalled(about) => @recall(about.parcel)
+    :low_door_asked(about) => @ask_for_low_door(about.parcel)
     :answered(answer) => @take_answer(answer)
     :van_departing(route) => @load(route)
     :van_arrived(visit) => @arrive(visit.van, visit.locker)

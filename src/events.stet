@@ -20,6 +20,7 @@ pub type Event =
   | door_repaired(AboutDoor)
   | report_asked(AboutLocker)
   | time_passed
+  | low_door_asked(AboutParcel)
 
 pub Event is Json { tag = :member("type") }
 
@@ -65,6 +66,7 @@ pub table Refusal | message: Str {
   not_in_locker   | "that parcel isn't in a locker"
   not_expired     | "that parcel's stay hasn't expired"
   no_open_offer   | "that parcel has no open offer of that locker"
+  too_late        | "that parcel is in its locker, or its courier has been given a door for it"
 }
 
 // Each event is parsed by itself, so the parser's line number would only mislead.

@@ -127,6 +127,8 @@ pub fn parcel(name: Str, to: Str, kind: Str = "S") -> Event {
   })
 }
 
+pub fn asks_low(name: Str) -> Event { :low_door_asked(about(name)) }
+
 pub fn answers(name: Str, offered: Str, accepts: Bool) -> Event {
   :answered(events.Answer { parcel: ParcelId(name), offered: LockerId(offered), accepts })
 }

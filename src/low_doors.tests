@@ -1,0 +1,166 @@
+import ./story {
+  Story, about, answers, arrives, asks_low, departs, door, locker, parcel, quiet, returns,
+  takes_out,
+}
+
+test "a parcel at the depot gets a low door once that's asked for, however often" {
+  var day = Story([locker("A", "S S_"), parcel("P1", "A"), parcel("P2", "A")])
+  for _ in 0..each(1, 2) { expect day.tell(asks_low("P1")) == "" }
+  expect day.tell(departs("V", "A")) == "loading_list V 40 [A [P1 P2]]"
+  expect day.tell(arrives("V", "A")) == "door_assigned V P1 A 2; door_assigned V P2 A 1"
+}
+
+test "it keeps its place in line, and whoever loses their room is asked by the next van" {
+  var day =
+    Story([locker("A", "S S_"), locker("B", "S_", 334), parcel("P1", "A"), parcel("P2", "A", "S_")])
+  for name in ["P1", "P2"] { expect day.tell(asks_low(name)) == "" }
+  expect day.tell(:report_asked(events.AboutLocker { locker: LockerId("A") })).ends_with("[P1 P2]")
+  expect day.tell(departs("V", "A"))
+    == "loading_list V 20 [A [P1]]; delayed P2 A locker_full; "
+      + "offer P2 A locker_full B 334 08T08:00Z"
+  expect day.tell(arrives("V", "A")) == "door_assigned V P1 A 2"
+}
+
+test "it keeps its age, so it still goes first on a van that's too small" {
+  var day = Story([locker("A", "S_"), locker("B", "S"), parcel("P1", "A"), parcel("P2", "B")])
+  _ = day.tell(asks_low("P1"))
+  expect day.tell(departs("V", "B A", liters: 20))
+    == "loading_list V 20 [B [] A [P1]]; delayed P2 B van_full"
+}
+
+test "with no room expected, the nearest locker with a low door of its size is offered" {
+  var day = Story([
+    locker("A", "M"),
+    locker("B", "M S_", 334),
+    locker("C", "M L_", 667),
+    parcel("P1", "A", "M"),
+  ])
+  expect day.tell(asks_low("P1")) == "offer P1 A no_suitable_door C 667 08T08:00Z"
+  expect day.tell(answers("P1", "C", true)) == "offer_closed P1 C accepted"
+  expect day.tell(departs("V", "A C")) == "loading_list V 47 [A [] C [P1]]"
+  expect day.tell(arrives("V", "C")) == "door_assigned V P1 C 2"
+}
+
+test "parcels on a van stay there, and the first in line gets the low door, whoever asked first" {
+  var day = Story([
+    locker("A", "S S_"),
+    locker("B", "S_", 334),
+    parcel("P1", "A"),
+    parcel("P2", "A"),
+    departs("V", "A"),
+  ])
+  for name in ["P2", "P1"] { expect day.tell(asks_low(name)) == "" }
+  expect day.tell(arrives("V", "A")) == "door_assigned V P1 A 2; delayed P2 A locker_full"
+  expect day.tell(:deposited(about("P1"))) == "ready P1 A 2 10T07:00Z"
+  expect day.tell(returns("V"))
+    == "delayed P2 A brought_back; offer P2 A locker_full B 334 08T08:00Z"
+}
+
+test "a parcel that was waiting for a high door to be emptied doesn't get it" {
+  var day = Story([locker("A", "S")])
+  day.deliver("OLD", "A")
+  _ = day.wait(48h)
+  for event in [parcel("P1", "A"), departs("V", "A")] { _ = day.tell(event) }
+  expect day.tell(arrives("V", "A")) == "take_out V OLD A 1; door_pending V P1 A 1"
+  expect day.tell(asks_low("P1")) == "" and day.tell(takes_out("V", "OLD")) == ""
+  expect day.wait(1h) == "delayed P1 A no_suitable_door"
+}
+
+test "in quiet hours the offer waits for the round, and the hours without a van run on" {
+  var day = Story.at("11T12:00Z", Policy { quiet: quiet("22-7") }, [
+    locker("A", "S S_"),
+    locker("B", "S_", 334),
+    :door_broken(door("A", 2)),
+    parcel("P1", "A"),
+  ])
+  expect day.wait(10h) == "" and day.tell(asks_low("P1")) == ""
+  expect day.wait_until("12T09:00Z") == [
+    "12T06:00Z offer P1 A doors_broken B 334 12T07:00Z",
+    "12T07:00Z offer_closed P1 B no_answer",
+  ]
+  expect day.tell(asks_low("P1")) == ""
+  expect day.wait_until("12T19:00Z") == ["12T18:00Z delayed P1 A no_van"]
+}
+
+test "someone who was silent is asked again, unless they had asked for a low door on arrival" {
+  (kind, told) = each(("S", "offer P1 A no_suitable_door B 334 08T09:00Z"), ("S_", ""))
+  var day = Story([locker("A", ""), locker("B", "S_", 334), parcel("P1", "A", kind)])
+  expect day.wait(1h) == "offer_closed P1 B no_answer"
+  expect day.tell(asks_low("P1")) == told
+}
+
+test "nobody is asked who has said no, or has an open offer" {
+  var day = Story([locker("A", "S"), locker("B", "S_ S_", 334), parcel("P1", "A")])
+  for name in ["P2", "P3"] {
+    expect day.tell(parcel(name, "A")) == "offer {name} A locker_full B 334 08T08:00Z"
+  }
+
+  expect day.tell(answers("P2", "B", false)) == "offer_closed P2 B declined"
+  _ = day.wait(30m)
+  for name in ["P2", "P3"] { expect day.tell(asks_low(name)) == "" }
+  expect day.wait(30m) == "offer_closed P3 B no_answer"
+}
+
+// It's 21:30. A is full, and P2's recipient has just been offered B, which has these doors.
+fn offered(doors: Str) -> Story {
+  var day = Story.at("11T20:30Z", Policy { quiet: quiet("22-7") }, [
+    locker("A", "M"),
+    locker("B", doors, 334),
+    locker("C", "M_", 667),
+    parcel("P1", "A", "M"),
+  ])
+  expect day.tell(parcel("P2", "A", "M")) == "offer P2 A locker_full B 334 12T06:30Z"
+  day
+}
+
+test "an offer of a locker with no working low door that fits is withdrawn, and another is made" {
+  (doors, is_broken) = each(("M", false), ("M S_", false), ("M M_", true))
+  var day = offered(doors)
+  if is_broken { expect day.tell(:door_broken(door("B", 2))) == "" }
+  _ = day.wait(10m)
+  expect day.tell(asks_low("P2"))
+    == "offer_closed P2 B withdrawn; offer P2 A no_suitable_door C 667 12T06:40Z"
+  expect day.tell(answers("P2", "B", true)) fails Refusal.no_open_offer
+  expect day.tell(parcel("P3", "B", "M")) == ""
+}
+
+test "it's withdrawn in quiet hours too, and the next one waits for the round" {
+  var day = offered("M")
+  expect day.wait(1h) == "" and day.tell(asks_low("P2")) == "offer_closed P2 B withdrawn"
+  expect day.wait_until("12T06:30Z") == ["12T06:00Z offer P2 A no_suitable_door C 667 12T07:00Z"]
+}
+
+test "there's no next one if the parcel's own locker has a low door for it by then" {
+  var day = Story([locker("A", "S_"), locker("B", "S", 334), locker("C", "S_", 667)])
+  for name in ["P1", "P2"] { _ = day.tell(parcel(name, "A")) }
+  _ = day.tell(:parcel_recalled(about("P1")))
+  expect day.tell(asks_low("P2")) == "offer_closed P2 B withdrawn"
+}
+
+test "an offer stays open if that locker's low door is merely taken" {
+  var day = Story([locker("A", ""), locker("B", "S_ S", 334), locker("C", "S_", 667)])
+  day.deliver("O1 O2", "B")
+  _ = day.tell(:picked_up(about("O1")))
+  expect day.tell(parcel("P1", "A")) == "offer P1 A no_suitable_door B 334 08T08:00Z"
+  expect day.tell(asks_low("P1")) == ""
+  expect day.tell(answers("P1", "B", true)) == "offer_closed P1 B accepted"
+  expect day.tell(departs("V", "B"))
+    == "loading_list V 0 [B []]; delayed P1 B locker_full; "
+      + "offer P1 B locker_full C 333 08T08:00Z"
+}
+
+test "it's too late once the deposit is confirmed, whatever the door, until the parcel has gone" {
+  (doors, kind) = each(("S S_", "S"), ("S_", "S"), ("S_", "S_"))
+  var day = Story([locker("A", doors)])
+  expect day.tell(asks_low("P1")) fails Refusal.unknown_parcel
+  for event in [parcel("P1", "A", kind), departs("V", "A"), arrives("V", "A")] {
+    _ = day.tell(event)
+  }
+
+  expect day.tell(:deposited(about("P1"))) == "ready P1 A 1 10T07:00Z"
+  expect day.tell(asks_low("P1")) fails Refusal.too_late
+  expect day.wait(48h) == "expired P1 A"
+  expect day.tell(asks_low("P1")) fails Refusal.too_late
+  _ = day.tell(:picked_up(about("P1")))
+  expect day.tell(asks_low("P1")) fails Refusal.unknown_parcel
+}
