@@ -64,6 +64,14 @@ pub fn Door.set_stay(edit self, stay: Stay) {
   inside.stay = stay
 }
 
+// Records that the recipient has since asked for a low door, which this one is.
+pub fn Door.want_low_door(edit self) {
+  proved require @kind.height is :low
+
+  edit inside = @occupant else panic("only an occupied door has a recipient")
+  inside.need.wants_low = true
+}
+
 pub fn Door.vacate(edit self) { @occupant = none }
 
 pub fn Door.set_broken(edit self, is_broken: Bool) { @is_broken = is_broken }

@@ -66,7 +66,7 @@ pub table Refusal | message: Str {
   not_in_locker   | "that parcel isn't in a locker"
   not_expired     | "that parcel's stay hasn't expired"
   no_open_offer   | "that parcel has no open offer of that locker"
-  too_late        | "that parcel is in its locker, or its courier has been given a door for it"
+  too_late        | "that parcel is in its locker, or its courier has been given a high door for it"
 }
 
 // Each event is parsed by itself, so the parser's line number would only mislead.

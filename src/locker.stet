@@ -82,6 +82,12 @@ pub fn Locker.set_stay(edit self, parcel: ParcelId, stay: Stay, now: Moment) {
   @recount(now)
 }
 
+pub fn Locker.want_low_door(edit self, parcel: ParcelId) {
+  proved require @door_holding(parcel)?.kind.height == :low
+
+  @doors[@index_of(parcel)].want_low_door()
+}
+
 pub fn Locker.vacate(edit self, parcel: ParcelId, now: Moment) {
   claim @has_kept(old self, gone: parcel)
 

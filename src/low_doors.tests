@@ -149,6 +149,47 @@ test "an offer stays open if that locker's low door is merely taken" {
       + "offer P1 B locker_full C 333 08T08:00Z"
 }
 
+// Van V's courier has just been given door 1 for P1.
+fn at_the_door(doors: Str) -> Story {
+  var day = Story([locker("A", doors), parcel("P1", "A"), departs("V", "A")])
+  expect day.tell(arrives("V", "A")) == "door_assigned V P1 A 1"
+  day
+}
+
+test "a low door that the courier has been given is kept, and so is the hour to confirm it" {
+  var day = at_the_door("S_ M")
+  _ = day.wait(30m)
+  for _ in 0..2 { expect day.tell(asks_low("P1")) == "" }
+  expect day.tell(arrives("V", "A")) == "door_assigned V P1 A 1"
+  expect day.wait(30m) == "delayed P1 A deposit_unconfirmed"
+  expect day.tell(:deposited(about("P1"))) == "ready P1 A 1 10T08:00Z"
+}
+
+test "if that door won't open, the next one is low too" {
+  var day = at_the_door("S_ M L_")
+  for event in [asks_low("P1"), :door_broken(door("A", 1)), :not_deposited(about("P1"))] {
+    _ = day.tell(event)
+  }
+
+  expect day.tell(arrives("V", "A")) == "door_assigned V P1 A 3"
+}
+
+test "it's too late while a high door is kept for the parcel, which may be behind it" {
+  var day = at_the_door("S S_")
+  _ = day.tell(each(Event.time_passed, returns("V"), :door_broken(door("A", 1))))
+  before = copy day.depot
+  expect day.tell(asks_low("P1")) fails Refusal.too_late
+  expect day.depot == before
+}
+
+test "it can be asked for again once the courier gives that door up" {
+  var day = at_the_door("S S_")
+  expect day.tell(asks_low("P1")) fails Refusal.too_late
+  expect day.tell(:not_deposited(about("P1"))) == "delayed P1 A not_deposited"
+  expect day.tell(asks_low("P1")) == ""
+  expect day.tell(arrives("V", "A")) == "door_assigned V P1 A 2"
+}
+
 test "it's too late once the deposit is confirmed, whatever the door, until the parcel has gone" {
   (doors, kind) = each(("S S_", "S"), ("S_", "S"), ("S_", "S_"))
   var day = Story([locker("A", doors)])
