@@ -69,6 +69,8 @@ pub type Auditor {
   pub readonly doors_given: Int = 0,
   pub readonly redirected: Int = 0,
   pub readonly asked_in_rounds: Int = 0,
+  // Parcels whose recipients asked for a low door after they arrived.
+  pub readonly lowered: Int = 0,
 }
 
 pub fn Auditor.new(policy: Policy, time_off: TimeOff) -> Auditor { Auditor { policy, time_off } }
@@ -117,6 +119,8 @@ pub fn Auditor.follow(edit self, event: Event, now: Moment, told: [Notice]) {
     if @can_serve(parcel.label.locker, parcel.label) { some(id) } else { none }
   })
 
+  is_new_request = event is :low_door_asked(about) and not @parcels[about.parcel].label.low_door
+
   @note_event(event, now, told)
   for notice in told { @note_notice(notice) }
   if event is :van_departing(route) {
@@ -127,6 +131,10 @@ pub fn Auditor.follow(edit self, event: Event, now: Moment, told: [Notice]) {
 
   if event is :van_arrived(visit) { @check_visit(visit, told) }
   if event is :door_broken(_) and not @time_off.is_quiet(now) { @check_stranded(served_before) }
+  if event is :low_door_asked(about) and is_new_request and not @time_off.is_quiet(now) {
+    @check_stranded([about.parcel])
+  }
+
   if event is :time_passed {
     expect not told.any(notice => notice.news.value is :offer(_))
   }
@@ -150,7 +158,7 @@ fn Auditor.note_event(edit self, event: Event, now: Moment, told: [Notice]) {
         news_due: @van_due(now),
       }
     }
-    :low_door_asked(about) => @parcels[about.parcel].label.low_door = true
+    :low_door_asked(about) => @note_low_door(about.parcel, told)
     :answered(answer) => {
       edit parcel = @parcels[answer.parcel]
       offer = parcel.offer.take() else panic("an answer was accepted with no offer open")
@@ -195,6 +203,34 @@ fn Auditor.note_event(edit self, event: Event, now: Moment, told: [Notice]) {
     :van_departing(route) => { _ = @last_stops.swap_remove(route.van) }
     :van_arrived(visit) => @last_stops[visit.van] = visit.locker
     :report_asked(_) | :time_passed => {}
+  }
+}
+
+// Why a request for a low door has to be refused now, if it does.
+pub fn Auditor.bar_to_low_door(self, id: ParcelId) -> events.Refusal? {
+  parcel = @parcels.get(id) else return :unknown_parcel
+  has_high_door = @doors.any((_, door) => door.parcel == id and door.built.height is :high)
+  if parcel.is_deposited or has_high_door { some(:too_late) } else { none }
+}
+
+// The request can only lead to this parcel's offer, or withdraw one that can't be honored.
+fn Auditor.note_low_door(edit self, id: ParcelId, told: [Notice]) {
+  expect @bar_to_low_door(id) is none
+  if @parcels[id].label.low_door {
+    expect told.is_empty()
+    return
+  }
+
+  @parcels[id].label.low_door = true
+  @lowered += 1
+  for notice in told {
+    expect match notice.news.value {
+      :offer(asked) => asked.parcel == id
+      :offer_closed(closed) => closed.parcel == id
+        and closed.outcome is :withdrawn
+        and not @can_serve(closed.offered, @parcels[id].label)
+      else => false
+    }
   }
 }
 

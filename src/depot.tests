@@ -1,7 +1,7 @@
 // Throws events at a small, crowded depot in any order, while the auditor watches.
 import random
 import ./auditor { Auditor, TimeOff, tick }
-import ./story { about, arrives, departs, door, locker, parcel, returns, takes_out }
+import ./story { about, arrives, asks_low, departs, door, locker, parcel, returns, takes_out }
 
 fn one_of(edit rng: random.Rng, words: Str) -> Text {
   choices = words.words().list()
@@ -10,7 +10,7 @@ fn one_of(edit rng: random.Rng, words: Str) -> Text {
 
 fn random_event(edit rng: random.Rng) -> Event {
   (name, van, place) = ("P{rng.below(12)}", one_of(edit rng, "V W"), one_of(edit rng, "A B C"))
-  match rng.below(33) {
+  match rng.below(34) {
     0..=4 => parcel(name, place, one_of(edit rng, "S S S S_ M M_ L L_"))
     5..=10 => :answered(events.Answer {
       parcel: ParcelId(name),
@@ -32,6 +32,7 @@ fn random_event(edit rng: random.Rng) -> Event {
     28 => :parcel_recalled(about(name))
     29 => :door_broken(door(place, 1 + rng.below(4)))
     30 => :report_asked(events.AboutLocker { locker: LockerId(place) })
+    31 => asks_low(name)
     else => :door_repaired(door(place, 1 + rng.below(4)))
   }
 }
@@ -74,7 +75,8 @@ fn audit(
     watcher.follow(:time_passed, now, planner.take_notices())
 
     event = if step < lockers.size { copy lockers[step] } else { random_event(edit rng) }
-    planner.handle(event) catch _ {
+    planner.handle(event) catch refusal {
+      if event is :low_door_asked(asked) { expect watcher.bar_to_low_door(asked.parcel) == refusal }
       expect planner.take_notices().is_empty()
       continue
     }
@@ -89,7 +91,7 @@ test "no order of events breaks a rule" (seed: u64) { expect audit(seed, 1000).d
 
 test "nor does a long run, with many doors given and parcels redirected" {
   watcher = audit(1, 30_000)
-  expect watcher.doors_given > 200 and watcher.redirected > 30
+  expect watcher.doors_given > 200 and watcher.redirected > 30 and watcher.lowered > 100
 }
 
 test "nor do any quiet hours and days off, as the clock changes" (seed: u64) {

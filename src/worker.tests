@@ -3,7 +3,7 @@ import sim
 import server/scenarios { CommandResult, HostProcess, power_loss, run_command, start_command, wait }
 import ./ids { LockerId, ParcelId }
 import ./main
-import ./story { arrives, departs, locker, parcel }
+import ./story { arrives, asks_low, departs, locker, parcel }
 
 with scenarios
 
@@ -144,6 +144,35 @@ test "couriers who arrive together, as a door breaks, never share a door" {
     })
 
     expect doors.sorted() == [1, 2, 3]
+  })
+}
+
+test "a request for a low door that races the courier is either honored or refused" {
+  with_machine(() => {
+    process = start_worker()
+    _ = send([locker("A", "S S_"), parcel("P1", "A"), departs("V", "A")])
+    sim.set_max_delay(100ms)
+    racing = [asks_low("P1"), arrives("V", "A")]
+    replies = simulate(only: [], () => tasks.map(racing, event => send([event]).stdout))
+
+    wait(1s)
+    is_accepted = replies[0].starts_with(`{"result":"accepted"`)
+    expect is_accepted or replies[0].starts_with(`{"result":"refused","reason":"too_late",`)
+    expect story.in_brief(printed(process)[1..])
+      == "door_assigned V P1 A {if is_accepted { 2 } else { 1 }}"
+  })
+}
+
+test "a request for a low door outlasts a stop or a power cut" {
+  with_machine(() => {
+    first = start_worker()
+    _ = send([locker("A", "S S_"), parcel("P1", "A"), departs("V", "A")])
+    expect run_command("send data", input: `{"type":"low_door_asked","parcel":"P1"}`)
+      == CommandResult { stdout: `{"result":"accepted","notices":[]}` + "\n" }
+    if each(false, true) { stop(first) } else { power_loss() }
+
+    _ = start_worker()
+    expect story.in_brief(notices_in(send([arrives("V", "A")]))) == "door_assigned V P1 A 2"
   })
 }
 
