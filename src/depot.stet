@@ -35,8 +35,9 @@ pub type Depot {
   // When the latest morning round was held, so that a clock that's set back can't repeat it.
   last_round: Moment = Moment.epoch(),
 }
-  // Only an arrival or an answer says where a parcel goes, or what it needs.
-  claim every method except [handle, add_parcel, take_answer] {
+  // Only an arrival, an answer or a request for a low door says where a parcel goes, or what it
+  // needs.
+  claim every method except [handle, add_parcel, take_answer, ask_for_low_door] {
     every id, parcel in @parcels { is_as_before(parcel, (old @parcels).get(id)) }
   }
   // Only a recall, a pickup or a take-out makes the planner forget a parcel.
@@ -124,6 +125,17 @@ spec fn is_as_agreed(parcel: Parcel, before: Parcel?, answer: events.Answer, now
     and parcel.need == was.need
 }
 
+// It now needs a low door, and has the same size, locker, age, whereabouts and time to be reported.
+spec fn is_as_asked(parcel: Parcel, before: Parcel?) -> Bool {
+  before is some(was)
+    and parcel.need.wants_low
+    and parcel.need.size == was.need.size
+    and parcel.destination == was.destination
+    and parcel.rank == was.rank
+    and parcel.whereabouts == was.whereabouts
+    and parcel.overdue == was.overdue
+}
+
 spec fn are_as_described(doors: [Door], described: [events.NewDoor]) -> Bool {
   doors.size == described.size and every at, door in doors {
     door.number == described[at].door
@@ -142,6 +154,16 @@ spec fn Depot.lets_go(self, id: ParcelId, event: Event) -> Bool {
       and @lockers.get(parcel.destination) is some(locker)
       and any door in locker.doors { door.holds(id) and door.stay() is some(:expired) }
     else => false
+  }
+}
+
+// Whether that parcel is still to be put in its locker, and no high door is kept for it.
+spec fn Depot.is_in_time_for_low_door(self, id: ParcelId) -> Bool {
+  parcel = @parcels.get(id) else return false
+  match parcel.whereabouts {
+    :at_depot | :on_van(_) => true
+    :at_door(_) => @lockers.get(parcel.destination)?.door_holding(id)?.kind.height == :low
+    :in_locker => false
   }
 }
 
@@ -168,6 +190,32 @@ pub fn Depot.handle(edit self, event: Event) {
       or (event is :answered(answer)
         and answer.parcel == id
         and is_as_agreed(parcel, (old @parcels).get(id), answer, old @now))
+      or (event is :low_door_asked(about)
+        and about.parcel == id
+        and is_as_asked(parcel, (old @parcels).get(id)))
+  }
+
+  // A request for a low door is taken unless it's too late, and then it's recorded.
+  claim if event is :low_door_asked(about) and (old self).records_agree() {
+    succeeds == (old self).is_in_time_for_low_door(about.parcel)
+  }
+
+  claim if succeeds and event is :low_door_asked(about) {
+    @parcels.get(about.parcel) is some(parcel)
+      and is_as_asked(parcel, (old @parcels).get(about.parcel))
+  }
+
+  // Asking for a low door never costs me my place in line.
+  claim if event is :low_door_asked(about)
+      and (old @parcels).get(about.parcel) is some(parcel)
+      and (old self).records_agree() {
+    @lines.get(parcel.destination) == (old @lines).get(parcel.destination)
+  }
+
+  // Asking twice is the same as asking once.
+  claim if event is :low_door_asked(about)
+      and (old @parcels).get(about.parcel)?.need.wants_low == true {
+    identical(self, old self)
   }
 
   // No parcel is forgotten until an event says that it has gone, and then it is.
@@ -240,6 +288,11 @@ fn Depot.add_locker(edit self, new: events.NewLocker) {
 }
 
 fn Depot.add_parcel(edit self, new: events.NewParcel) {
+  claim every id, parcel in @parcels {
+    is_as_before(parcel, (old @parcels).get(id))
+      or (not (old @parcels).has(id) and is_as_labeled(parcel, id, new))
+  }
+
   if not @lockers.has(new.locker) { fail Refusal.unknown_locker }
   if @parcels.has(new.parcel) { fail Refusal.parcel_exists }
 

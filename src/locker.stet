@@ -84,6 +84,13 @@ pub fn Locker.set_stay(edit self, parcel: ParcelId, stay: Stay, now: Moment) {
 
 pub fn Locker.want_low_door(edit self, parcel: ParcelId) {
   proved require @door_holding(parcel)?.kind.height == :low
+  claim if (old self).holds_none_twice() { @holds_none_twice() }
+  claim every id: ParcelId {
+    if id != parcel and (old self).holds_none_twice() { @need_of(id) == (old self).need_of(id) }
+  }
+
+  claim (old self).need_of(parcel) is some(was)
+    and @need_of(parcel) == Need { ..was, wants_low: true }
 
   @doors[@index_of(parcel)].want_low_door()
 }

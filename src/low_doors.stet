@@ -2,6 +2,20 @@
 part of depot
 
 fn Depot.ask_for_low_door(edit self, id: ParcelId) {
+  claim if (old self).records_agree() { succeeds == (old self).is_in_time_for_low_door(id) }
+  claim if fails or (old @parcels).get(id)?.need.wants_low == true { identical(self, old self) }
+  claim if succeeds {
+    @parcels.get(id) is some(parcel) and is_as_asked(parcel, (old @parcels).get(id))
+  }
+
+  claim every other, parcel in @parcels {
+    other == id or is_as_before(parcel, (old @parcels).get(other))
+  }
+
+  claim if (old @parcels).get(id) is some(parcel) and has_sound_offer(parcel) {
+    @lines.get(parcel.destination) == (old @lines).get(parcel.destination)
+  }
+
   if @find(id).whereabouts is :in_locker { fail Refusal.too_late }
   if @parcels[id].need.wants_low { return }
 
@@ -13,12 +27,20 @@ fn Depot.ask_for_low_door(edit self, id: ParcelId) {
   }
 
   @parcels[id].want_low_door()
+  spec agreed = lines_agree(old @parcels, old @lines, old @lockers)
+  prove if agreed { lines_agree(@parcels, @lines, @lockers) }
+  prove if agreed and doors_agree(old @parcels, old @lockers) { doors_agree(@parcels, @lockers) }
+
   if @is_offered_in_vain(id) { @drop_offer(id, :withdrawn) }
+  prove not has_void_offer(@parcels.get(id), @lockers)
+  prove voids_no_offer(old @parcels, old @lockers, @parcels, @lockers)
   @offer_if_crowded_out(id)
 }
 
 // Whether it has an open offer of a locker where no working door suits it.
 fn Depot.is_offered_in_vain(self, id: ParcelId) -> Bool {
+  claim result == has_void_offer(@parcels.get(id), @lockers)
+
   parcel = @parcels[id]
   offer = parcel.offer else return false
   not @lockers[offer.locker].working_kinds().any(kind => kind.suits(parcel.need))

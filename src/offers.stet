@@ -3,6 +3,10 @@
 part of depot
 
 fn Depot.offer_if_crowded_out(edit self, id: ParcelId) {
+  claim keep_their_times(old @parcels, @parcels)
+  claim (old @parcels).get(id) is some(parcel)
+    and @lines.get(parcel.destination) == (old @lines).get(parcel.destination)
+
   locker = @parcels[id].destination
   if @outlook(locker, @now + @policy.look_ahead).without_room.has(id) {
     @offer_nearby(locker, [id])
@@ -53,6 +57,8 @@ fn Depot.offer_instead_of(edit self, closed: LockerId, id: ParcelId) {
 // Offers each of these recipients in turn the nearest locker that's expected to have room for them.
 fn Depot.offer_nearby(edit self, locker: LockerId, crowded_out: [ParcelId]) {
   proved require are_bound_for(@parcels, crowded_out, locker)
+  claim keep_their_times(old @parcels, @parcels)
+  claim @lines.get(locker) == (old @lines).get(locker)
 
   if @policy.is_quiet(@now) { return }
 
@@ -105,6 +111,11 @@ fn Depot.ask(edit self, id: ParcelId, offered: LockerId, meters: Int) {
 }
 
 fn Depot.take_answer(edit self, answer: events.Answer) {
+  claim every id, parcel in @parcels {
+    is_as_before(parcel, (old @parcels).get(id))
+      or (answer.parcel == id and is_as_agreed(parcel, (old @parcels).get(id), answer, old @now))
+  }
+
   id = answer.parcel
   former = @find(id).destination
   if not @parcels[id].answer(answer.offered, answer.accepts, @now) { fail Refusal.no_open_offer }

@@ -26,7 +26,10 @@ pub type Parcel {
   pub overdue: Overdue? = none,
 }
   // What the recipient asked for is never forgotten.
-  claim every method { @id == old @id and @need == old @need }
+  claim every method {
+    @id == old @id and @need.size == old @need.size and if old @need.wants_low { @need.wants_low }
+  }
+  claim every method except [want_low_door] { @need == old @need }
   // Nothing but an answer changes where a parcel goes.
   claim every method except [answer] { @destination == old @destination }
 

@@ -97,6 +97,13 @@ spec fn are_bound_for(parcels: Parcels, ids: [ParcelId], locker: LockerId) -> Bo
   every id in ids { parcels.get(id)?.destination == locker }
 }
 
+// Each parcel is as old as it was, and is due to be reported as delayed at the same time.
+spec fn keep_their_times(before: Parcels, after: Parcels) -> Bool {
+  every id, parcel in after {
+    before.get(id) is some(was) and parcel.rank == was.rank and parcel.overdue == was.overdue
+  }
+}
+
 // They're the same parcels, and any that has moved was picked by `may_move` and has gone to `to`.
 spec fn only_moved(
   before: Parcels,
