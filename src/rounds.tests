@@ -215,6 +215,12 @@ test "a round was missed if either the old or the new hours ended in the outage"
     == ["11T07:00Z offer P2 A locker_full B 334 11T08:00Z"]
 }
 
+test "a restart that ends the quiet early holds no round" {
+  var day = waiting_overnight(Policy { quiet: quiet("22-9") })
+  expect day.wait_until("11T07:00Z").is_empty()
+  expect day.restart("11T07:00Z", each(nights(), Policy {})).is_empty() and day.wait(12h) == ""
+}
+
 test "later hours don't repeat that day's round, and there's none without quiet hours" {
   var day = waiting_overnight()
   expect day.wait_until("11T07:00Z").size == 2
