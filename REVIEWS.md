@@ -1,5 +1,75 @@
 # Reviews
 
+## 2027-01-08, a second review, of 76d822d
+**One bug found.**
+
+### Bug: a courier empties the door that they were told to, and the parcel doesn't get it
+It happens when another stay ends while the courier is at the locker. Give this to `replay`:
+
+    {"at":"2027-01-11T08:00:00Z","type":"locker_added","locker":"A","position":{"lat":50,"lon":20},"doors":[{"door":1,"size":"small","height":"low"},{"door":2,"size":"medium","height":"low"}]}
+    {"at":"2027-01-11T08:00:00Z","type":"parcel_arrived","parcel":"X","locker":"A","size":"medium"}
+    {"at":"2027-01-11T08:00:00Z","type":"parcel_arrived","parcel":"Y","locker":"A","size":"small"}
+    {"at":"2027-01-11T08:30:00Z","type":"van_departing","van":"V","liters":8000,"stops":[{"locker":"A","minutes":30}]}
+    {"at":"2027-01-11T09:00:00Z","type":"van_arrived","van":"V","locker":"A"}
+    {"at":"2027-01-11T09:01:00Z","type":"deposited","parcel":"X"}
+    {"at":"2027-01-11T09:03:00Z","type":"deposited","parcel":"Y"}
+    {"at":"2027-01-11T10:00:00Z","type":"van_returned","van":"V"}
+    {"at":"2027-01-13T08:00:00Z","type":"parcel_arrived","parcel":"P","locker":"A","size":"small"}
+    {"at":"2027-01-13T08:32:00Z","type":"van_departing","van":"V","liters":8000,"stops":[{"locker":"A","minutes":30}]}
+    {"at":"2027-01-13T09:02:00Z","type":"van_arrived","van":"V","locker":"A"}
+    {"at":"2027-01-13T09:04:00Z","type":"taken_out","van":"V","parcel":"X"}
+    {"at":"2027-01-13T11:00:00Z","type":"van_returned","van":"V"}
+
+At 9:02 on the 13th, the courier gets one `take_out`, of X from door 2, and a `door_pending` for P at
+door 2. Y's stay ends at 9:03, and the courier takes X out at 9:04.
+
+- **The right answer** to that `taken_out` is a `door_assigned` for P at door 2. README.md says of
+  `door_pending`, "This parcel gets a door once you take an expired one out." Door 2 is empty, works and
+  fits P, and no other parcel or van wants it. NOTES.md lets a parcel wait for an expired parcel's door,
+  but then the courier would at least have to be told to take Y out.
+- **The program** accepts the `taken_out` and gives no notice at all. At 10:02 it reports
+  `door_not_emptied`, though the courier emptied every door that they were told to. At 11:00 P is
+  `brought_back`, with door 2 still empty. The worker's reply is just as empty. If Y's stay ends ten
+  minutes later, P gets door 2.
+- **It's common,** since a daily van is at the locker just as the stays of two days before end. I
+  simulated four weeks of 40 busy lockers, three times, with couriers who did all that they were told. It
+  struck at 89 of 3,360 visits, and accounted for 94 of the 324 parcels that came back.
+
+Another `van_arrived` does bring a `take_out` for Y, but nothing tells the courier to ask again.
+
+### What I tried
+- Those simulated weeks, in which couriers and recipients act on the notices, and a stop takes minutes.
+- Upgrades from four older builds, after a stop and after a kill, with a van out, open offers and events
+  sent again. Nothing was lost. A killed build's folder was refused until that build had been stopped.
+- A worker whose files couldn't grow for a while, and then a stop or a kill. It kept just the events
+  that it had confirmed.
+- 100,000 parcels with ids from 8 senders (20 s, 120 MB), and then a kill. The oldest id was still
+  `repeated`, and the log had every notice. Also 10,000 parcels for one locker, and the longest waits.
+- Folders with odd or long names, one inside another, a log inside the folder, a removed lock file, and
+  a sender that was idle for 11 minutes.
+
+I didn't try a real power cut.
+
+### For the owner to decide
+These are new, and the likeliest to hurt someone come first. No written rule forbids them.
+
+1. **What becomes of a parcel behind a door that's never repaired,** as in a closed locker? The depot
+   got one `own_door_broken`, and nothing more in 20 days, even as a van called there. The recipient's
+   last word was `ready`. If a courier gets the parcel out, `taken_out` is refused as `not_expired`.
+2. **Should a second offer be measured from the locker that I first chose?** P moves from A to B, 900 m
+   away, and B's door breaks. P is offered C as 800 m away. But C is 1,700 m from A, beyond `--nearby`,
+   and A had room again by then.
+3. **Should a locker that no van visits be offered?** P said yes to one, and got one `no_van`. It was
+   never mentioned or asked again in 12 days of rounds, though the next nearest locker had room and a van.
+4. **Should rounds recover from a clock that was wrong?** After it jumped a month ahead and was put
+   right, there was no round for that month, and no warning. I saw this in a test of the planner alone.
+5. **How does a courier say that a parcel doesn't fit?** After `not_deposited`, asking again gives the
+   same small door, with a large one free. Only a recall can correct a size, and that loses the place in line.
+6. **Should a yes restart the 30 hours for `no_van`?** P moved to B at 6:30 UTC, and at 14:00 got
+   `no_van` for B, though a van had left for B at 6:15 that day.
+7. **Should `replay` take an `id`?** It refuses each line that has one, so the events that were sent to a
+   worker can't be replayed by just adding their times.
+
 ## 2027-01-08, of fe300d0
 **No bug found.** The gaps below were each seen in the built program.
 
