@@ -17,8 +17,8 @@ These are settled, by the owner:
   for it asks them again. Lockers that were closed under an older build need nothing more.
 - A locker can't be moved, enlarged or removed. To close one, report its doors as broken.
 - Deadlines run through an outage, so an offer or a stay can end before its recipient is told of it.
-- A parcel waits for an expired parcel's door, even if a larger one is empty, and comes back if the
-  courier doesn't empty it.
+- A parcel waits for a door that its courier was told to empty, even if a larger one is empty, and comes
+  back if they don't empty it.
 - A restart that ends the quiet early, such as from `22-9` to `22-7` at 8:00, holds no round. Those who
   came in the night wait for the next round, or for a van to leave them behind.
 
@@ -40,6 +40,8 @@ These are settled, by the owner:
 12. After each round, nobody whom it could have asked was passed over.
 13. Asking for a low door never costs me my place in my locker's line.
 14. Asking for a low door twice is the same as asking once.
+15. If the courier empties every door that they were told to, and nothing else changes but stays ending,
+    each pending parcel gets a door.
 
 ## Other rules
 - A van is loaded for the doors that are expected to be free when it's due, less what other vans are
@@ -58,6 +60,9 @@ These are settled, by the owner:
 - If a door won't open, the courier sends `door_broken`, `not_deposited` and `van_arrived` for another.
 - `door_pending` keeps no door, so another van's courier may empty that one and get it first.
 - A `taken_out` only leads to new doors if that locker is where its van last arrived on this trip.
+- After a `taken_out`, only the expired parcels that its courier was told of at their latest `van_arrived`
+  are waited for. Any other door that has one is left out until their next. If an older build answered
+  that `van_arrived`, they count as told of all that had expired there when it stopped.
 - A courier who asks again is only told of the doors that were given on this trip.
 - A stay doesn't expire behind a broken door, and starts afresh at the repair. One that had already
   expired stays expired, and no courier is sent for its parcel until the repair.

@@ -9,10 +9,15 @@ fn Depot.arrive(edit self, van: VanId, locker: LockerId) {
   if not @lockers.has(locker) { fail Refusal.unknown_locker }
 
   @last_stops[van] = locker
+  @take_outs[van] = @ranks_to_take_out(locker)
   @order_take_outs(van, locker)
   @repeat_doors(van, locker)
   outcomes = @give_doors(van, locker)
   @explain_unplaced(van, locker, outcomes)
+}
+
+fn Depot.ranks_to_take_out(self, locker: LockerId) -> Set<Int> {
+  Set.of(@lockers[locker].to_take_out().map(id => @parcels[id].rank))
 }
 
 fn Depot.order_take_outs(edit self, van: VanId, locker: LockerId) {
@@ -94,7 +99,8 @@ fn Depot.give_doors(edit self, van: VanId, locker: LockerId) -> List<(ParcelId, 
     every parcel in aboard { @lockers.get(locker)?.need_of(parcel.id) is none }
   }
 
-  placements = @lockers[locker].assign(aboard, @needs_after(van, locker))
+  ordered_out = @lockers[locker].to_take_out().filter(id => @take_outs[van].has(@parcels[id].rank))
+  placements = @lockers[locker].assign(aboard, @needs_after(van, locker), Set.of(ordered_out))
   prove if (old self).records_agree() {
     every at, parcel in aboard {
       if placements[at] is :door(number) {

@@ -262,3 +262,41 @@ test "it doesn't wait for an expired parcel whose door was repaired after the co
   _ = day.tell(:deposited(about("P")))
   expect day.tell(arrives("V", "A")) == "take_out V X A 1"
 }
+
+test "nor for a new parcel that has the id of one that the courier was told to take out" {
+  var day = Story([locker("A", "S M")])
+  day.deliver("X Y", "A")
+  _ = day.wait(48h)
+  for event in [parcel("P", "A"), departs("V", "A"), arrives("V", "A"), :picked_up(about("X"))] {
+    _ = day.tell(event)
+  }
+
+  day.deliver("X", "A")
+  expect day.wait(48h).ends_with("expired X A")
+  expect day.tell(takes_out("V", "Y")) == "door_assigned V P A 2"
+}
+
+test "each courier is held to what they were told themselves" {
+  var day = between_two_stays()
+  _ = day.wait(2m)
+  _ = day.tell(departs("W", "A"))
+  expect day.tell(arrives("W", "A")) == "take_out W Y A 1; take_out W X A 2"
+  expect day.tell(takes_out("V", "X")) == "door_assigned V P A 2"
+}
+
+test "a door that breaks after the courier was told to empty it isn't waited for" {
+  var day = between_two_stays()
+  _ = day.wait(2m)
+  for event in [arrives("V", "A"), :door_broken(door("A", 1))] { _ = day.tell(event) }
+  expect day.tell(takes_out("V", "X")) == "door_assigned V P A 2"
+}
+
+test "a visit goes on across a restart in which a stay ends, even from a build that saved less" {
+  var day = between_two_stays()
+  is_from_older_build = each(false, true)
+  if is_from_older_build { day.depot.take_outs.clear() } else { _ = day.wait(2m) }
+
+  day.now += 2m
+  day.depot.resume(Policy {}, day.now)
+  expect day.tell(takes_out("V", "X")).ends_with("door_assigned V P A 2")
+}

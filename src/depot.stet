@@ -34,6 +34,9 @@ pub type Depot {
   last_stops: Map<VanId, LockerId> = Map(),
   // When the latest morning round was held, so that a clock that's set back can't repeat it.
   last_round: Moment = Moment.epoch(),
+  // The parcels that each van's courier was told to take out at its last stop. They go by rank,
+  // since an id can be used again.
+  take_outs: Map<VanId, Set<Int>> = Map(),
 }
   // Only an arrival, an answer or a request for a low door says where a parcel goes, or what it
   // needs.

@@ -133,6 +133,11 @@ pub fn Locker.working_kinds(self) -> Set<DoorKind> {
   Set.of(@doors.filter(door => not door.is_broken).map(door => door.kind))
 }
 
+// The expired parcels that a courier could get at.
+pub fn Locker.to_take_out(self) -> List<ParcelId> {
+  @doors.filter_map(door => if door.awaits_take_out() { door.occupant?.parcel } else { none })
+}
+
 // The doors that a courier can expect to fill at `arrival`: the free ones, those with an expired
 // parcel to take out, and the likely number of pickups of each kind, rounded down.
 pub fn Locker.forecast(self, now: Moment, arrival: Moment) -> List<DoorKind> {
@@ -142,7 +147,7 @@ pub fn Locker.forecast(self, now: Moment, arrival: Moment) -> List<DoorKind> {
   for door in @doors {
     invariant every kind, _ in uncertain { @has_working(kind) }
 
-    if is_usable(door) or door.runs_out_by(arrival) {
+    if door.is_free() or door.awaits_take_out() or door.runs_out_by(arrival) {
       expected.push(door.kind)
     } else if door.awaits_pickup() {
       uncertain.increment(door.kind)
@@ -160,7 +165,13 @@ pub fn Locker.forecast(self, now: Moment, arrival: Moment) -> List<DoorKind> {
 
 // Reserves doors for a courier's parcels. If they don't all fit, earlier ones come first. Where
 // there's a choice of doors, it leaves those that the `later` parcels, still to come, will need.
-pub fn Locker.assign(edit self, parcels: [Parcel], later: [Need]) -> List<Placement> {
+// The only occupied doors that it counts on are those of the parcels that are `ordered_out`.
+pub fn Locker.assign(
+  edit self,
+  parcels: [Parcel],
+  later: [Need],
+  ordered_out: Set<ParcelId>,
+) -> List<Placement> {
   claim result.size == parcels.size and only_filled(old @doors, @doors)
 
   // Each door that's named was empty and working, suits its parcel, and is now kept for it.
@@ -186,7 +197,7 @@ pub fn Locker.assign(edit self, parcels: [Parcel], later: [Need]) -> List<Placem
       }
   }
 
-  planned = plan(@doors, parcels.map(parcel => parcel.need) + later)
+  planned = plan(@doors, parcels.map(parcel => parcel.need) + later, ordered_out)
   var placements = List<Placement>()
   for at, parcel in parcels {
     invariant placements.size == at and only_filled(old @doors, @doors)
@@ -244,11 +255,12 @@ fn Locker.place(edit self, parcel: Parcel, index: Size) -> Placement {
 
 // Chooses a different door for each need that there's room for. Among doors of one kind, the
 // earlier needs get those that are empty already.
-fn plan(doors: [Door], needs: [Need]) -> List<Size?> {
+fn plan(doors: [Door], needs: [Need], ordered_out: Set<ParcelId>) -> List<Size?> {
   claim is_suitable(result, doors, needs)
 
-  var open = doors.map(door => is_usable(door))
-  kinds = choose_kinds(doors.filter(door => is_usable(door)).map(door => door.kind), needs)
+  var open = doors.map(door => is_usable(door, ordered_out))
+  kinds =
+    choose_kinds(doors.filter(door => is_usable(door, ordered_out)).map(door => door.kind), needs)
 
   var planned = List<Size?>.filled(needs.size, none)
   for at, chosen in kinds {
@@ -261,8 +273,11 @@ fn plan(doors: [Door], needs: [Need]) -> List<Size?> {
   planned
 }
 
-// Whether a courier could fill it now, if need be after emptying it.
-fn is_usable(door: Door) -> Bool { door.is_free() or door.awaits_take_out() }
+// Whether the courier can fill it, once they've taken out what they were told to.
+fn is_usable(door: Door, ordered_out: Set<ParcelId>) -> Bool {
+  inside = door.occupant else return door.is_free()
+  door.awaits_take_out() and ordered_out.has(inside.parcel)
+}
 
 spec fn is_suitable(planned: [Size?], doors: [Door], needs: [Need]) -> Bool {
   planned.size == needs.size and every at, choice in planned {

@@ -20,10 +20,15 @@ fn parcels_of(needs: [Need], prefix: Str = "P") -> List<Parcel> {
   )
 }
 
+// Gives doors to a courier who has been told to take out all that they can.
+fn Locker.visit(edit self, parcels: [Parcel], later: [Need]) -> List<Placement> {
+  @assign(parcels, later, Set.of(@to_take_out()))
+}
+
 fn filled(count: Size, stay: Stay) -> Locker {
   var locker = locker_of(List.filled(count, small_high))
   parcels = parcels_of(List.filled(count, small), "OLD")
-  _ = locker.assign(parcels, [])
+  _ = locker.visit(parcels, [])
   for parcel in parcels { locker.set_stay(parcel.id, stay, morning) }
   locker
 }
@@ -34,7 +39,7 @@ test "a parcel gets a door if any arrangement has one for it and those before it
   later: FewNeeds,
 ) {
   var locker = locker_of(kinds)
-  placed = locker.assign(parcels_of(needs), later).map(placement => placement is :door(_))
+  placed = locker.visit(parcels_of(needs), later).map(placement => placement is :door(_))
   expect placed == matching.first_come_first_served(needs, kinds)
   expect locker.doors.count(door => not door.is_free()) == placed.count(is_placed => is_placed)
 }
@@ -54,7 +59,7 @@ test "a parcel waits only if no door like that one is free, and gets it once it'
     locker.set_stay(ParcelId("OLD{index}"), :expired, morning)
   }
 
-  var aboard = parcels_of(needs), placements = locker.assign(aboard, later)
+  var aboard = parcels_of(needs), placements = locker.visit(aboard, later)
   expect placements.map(placement => placement is not :no_room)
     == matching.first_come_first_served(needs, locker.doors.map(door => door.kind))
 
@@ -63,42 +68,42 @@ test "a parcel waits only if no door like that one is free, and gets it once it'
 
     locker.vacate(ParcelId("OLD{index}"), morning)
     aboard.retain(parcel => not locker.doors.any(door => door.holds(parcel.id)))
-    placements = locker.assign(aboard, later)
+    placements = locker.visit(aboard, later)
     expect placements.filter(placement => placement is :door(_)) == [:door(index)]
   }
 }
 
 test "the smallest door goes first, and a high one before a low one" {
   var locker = locker_of([large_high, small_low, small_high])
-  expect locker.assign(parcels_of([small; 4]), []) == [:door(2), :door(1), :door(0), :no_room]
+  expect locker.visit(parcels_of([small; 4]), []) == [:door(2), :door(1), :door(0), :no_room]
 }
 
 test "the last low door is left for someone who is known to need it" {
   var locker = locker_of([small_low, large_high])
-  expect locker.assign(parcels_of([small]), [Need { size: :small, wants_low: true }]) == [:door(1)]
+  expect locker.visit(parcels_of([small]), [Need { size: :small, wants_low: true }]) == [:door(1)]
 }
 
 test "an expired parcel's door is only given out once it's empty" {
   var locker = filled(1, :expired)
-  expect locker.assign(parcels_of([small]), []) == [:after_take_out(0)]
+  expect locker.visit(parcels_of([small]), []) == [:after_take_out(0)]
   locker.vacate(ParcelId("OLD0"), morning)
-  expect locker.assign(parcels_of([small]), []) == [:door(0)]
+  expect locker.visit(parcels_of([small]), []) == [:door(0)]
 }
 
 test "a free door goes before an expired parcel's, unless that would use up a low one" {
   (kind, placement) =
     each((small_high, Placement.door(1)), (small_low, Placement.after_take_out(0)))
   var locker = locker_of([small_high, kind])
-  _ = locker.assign(parcels_of([small], "OLD"), [])
+  _ = locker.visit(parcels_of([small], "OLD"), [])
   locker.set_stay(ParcelId("OLD0"), :expired, morning)
-  expect locker.assign(parcels_of([small]), []) == [placement]
+  expect locker.visit(parcels_of([small]), []) == [placement]
 }
 
 test "a broken door is neither given out nor counted on" {
   var locker = each(locker_of([small_high]), filled(1, :expired), filled(1, :until(morning + 1h)))
   locker.set_broken(0, true, morning)
   expect locker.forecast(morning, morning + 100h).is_empty()
-  expect locker.assign(parcels_of([small]), []) == [:no_room]
+  expect locker.visit(parcels_of([small]), []) == [:no_room]
 }
 
 test "a full locker is expected to empty as time passes, and wholly when the stays end" {

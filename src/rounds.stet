@@ -12,6 +12,11 @@ fn Depot.round_due_by(self, now: Moment) -> Moment? {
 // Moves the clock over a time when the worker was stopped, and takes on its new options. The rounds
 // that it missed aren't backdated, since their offers would lapse unseen.
 pub fn Depot.resume(edit self, take policy: Policy, now: Moment) {
+  // An older build didn't save what couriers were told, so go by what had expired when it stopped.
+  for van, locker in @last_stops {
+    if not @take_outs.has(van) { @take_outs[van] = @ranks_to_take_out(locker) }
+  }
+
   // New quiet hours may have ended meanwhile too, but a day that has had its round missed nothing.
   since = max(@now, calendar.end_of_day(@last_round))
   has_missed = @round_due_by(now) is not none or policy.first_round(since, now) is not none
