@@ -148,6 +148,28 @@ test "word that an expired parcel has gone is taken, even if its door is thought
   expect day.tell(:picked_up(about("P1"))) fails Refusal.unknown_parcel
 }
 
+test "a parcel can be taken out of a broken door before it expires, and entered again" {
+  var day = Story([locker("A", "S M")])
+  day.deliver("X Y", "A")
+  for event in [Event.door_broken(door("A", 1)), departs("V", "A")] { _ = day.tell(event) }
+  expect day.tell(arrives("V", "A")) == ""
+  expect day.tell(takes_out("V", "Y")) fails Refusal.not_expired
+  expect day.tell(takes_out("V", "X")) == ""
+
+  for event in [Event.picked_up(about("Y")), returns("V")] { _ = day.tell(event) }
+  _ = day.wait(24h)
+  expect day.tell(parcel("X", "A")) == "" and day.wait(25h) == ""
+  expect day.tell(departs("V", "A")) == "loading_list V 20 [A [X]]"
+  expect day.tell(:report_asked(events.AboutLocker { locker: LockerId("A") }))
+    == "report A [small 0 0 0 0 1 medium 1 0 0 0 0 large 0 0 0 0 0] [X]"
+}
+
+test "but not if its deposit was never confirmed" {
+  var day = at_the_door()
+  _ = day.tell(:door_broken(door("A", 1)))
+  expect day.tell(takes_out("V", "P1")) fails Refusal.not_in_locker
+}
+
 test "a stay doesn't run out behind a broken door, and starts again at the repair" {
   var day = in_the_locker()
   expect day.tell(:door_broken(door("A", 1))) == "delayed P1 A own_door_broken"

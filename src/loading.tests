@@ -143,3 +143,36 @@ test "reminders go stop by stop, in the order of the line, before that stop's ot
     == "loading_list W 0 [B [] A []]; delayed X B deposit_unconfirmed; delayed P2 B locker_full; "
       + "delayed Z A deposit_unconfirmed; delayed Y A deposit_unconfirmed; delayed P1 A van_full"
 }
+
+test "each van reminds the depot of parcels behind broken doors, by door, after unconfirmed ones" {
+  var day = Story([locker("A", "S M L"), parcel("X", "A", "M"), departs("V", "A")])
+  for event in [arrives("V", "A"), :deposited(about("X")), returns("V")] { _ = day.tell(event) }
+  expect day.wait(48h) == "expired X A"
+  for event in [parcel("Y", "A"), parcel("Z", "A", "L"), departs("V", "A"), arrives("V", "A")] {
+    _ = day.tell(event)
+  }
+
+  for event in [Event.deposited(about("Y")), returns("V")] { _ = day.tell(event) }
+  for number in [2, 1, 3] { _ = day.tell(:door_broken(door("A", number))) }
+  _ = day.tell(parcel("P", "A"))
+  expect day.tell(departs("V", "A"))
+    == "loading_list V 0 [A []]; delayed Z A deposit_unconfirmed; delayed Y A own_door_broken; "
+      + "delayed X A own_door_broken; delayed P A doors_broken"
+
+  expect day.tell(:door_repaired(door("A", 1))) == "ready Y A 1 12T07:00Z"
+  expect day.tell(departs("W", "A"))
+    == "loading_list W 0 [A []]; delayed Z A deposit_unconfirmed; delayed X A own_door_broken; "
+      + "delayed P A locker_full"
+}
+
+test "those go in the order that the doors were listed, whatever their numbers" {
+  :locker_added(listed) = locker("A", "S S") else panic("that adds a locker")
+  backward = events.NewLocker { ..listed, doors: listed.doors.reversed() }
+  var day = Story([Event.locker_added(backward), locker("B", "S")])
+  day.deliver("IN2 IN1", "A")
+  expect day.tell(:door_broken(door("A", 1))) == "delayed IN1 A own_door_broken"
+  expect day.tell(:door_broken(door("A", 2))) == "delayed IN2 A own_door_broken"
+  expect day.tell(departs("V", "B")) == "loading_list V 0 [B []]"
+  expect day.tell(departs("W", "A"))
+    == "loading_list W 0 [A []]; delayed IN2 A own_door_broken; delayed IN1 A own_door_broken"
+}
