@@ -180,7 +180,10 @@ fn Auditor.note_event(edit self, event: Event, now: Moment, told: [Notice]) {
       @parcels[about.parcel].place = if is_back { :depot } else { :van(van) }
     }
     :picked_up(about) => @leave_locker(about.parcel)
-    :taken_out(removal) => @leave_locker(removal.parcel)
+    :taken_out(removal) => {
+      expect @may_be_taken_out(removal.parcel)
+      @leave_locker(removal.parcel)
+    }
     :parcel_recalled(about) => { expect @parcels.swap_remove(about.parcel)?.place == :depot }
     :van_returned(about) => for id in @parcels.keys() {
       if @parcels[id].place is :door(van, _) and van == about.van {
@@ -204,6 +207,12 @@ fn Auditor.note_event(edit self, event: Event, now: Moment, told: [Notice]) {
     :van_arrived(visit) => @last_stops[visit.van] = visit.locker
     :report_asked(_) | :time_passed => {}
   }
+}
+
+pub fn Auditor.may_be_taken_out(self, id: ParcelId) -> Bool {
+  @parcels.get(id) is some(parcel)
+    and parcel.is_deposited
+    and (parcel.is_expired or @is_shut_in(id))
 }
 
 // Why a request for a low door has to be refused now, if it does.
@@ -430,17 +439,40 @@ fn Auditor.check_left_behind(self, route: events.Route, told: [Notice]) {
   }
 }
 
-// The depot is reminded of just the doors that ended trips left unconfirmed, in order.
+// At each stop, the depot is reminded of just the doors that ended trips left unconfirmed, and then
+// of the deposited parcels behind broken ones. Its other delays come after those.
 fn Auditor.check_reminders(self, route: events.Route, told: [Notice]) {
-  owed = route.stops
-    .flat_map(stop => @line_of(stop.locker))
-    .filter(id => @parcels[id].place is :door(_, _) and @parcels[id].trip_has_ended)
-  reminded = told.filter_map(notice => {
-    :delayed(delay) = notice.news.value else return none
-    if delay.reason is :deposit_unconfirmed { some(delay.parcel) } else { none }
+  delays = told.filter_map(notice => {
+    if notice.news.value is :delayed(delay) { some(delay) } else { none }
   })
 
-  expect reminded == owed
+  var owed = List<notices.Delay>()
+  for stop in route.stops {
+    owed += @reminders_for(stop.locker)
+    owed += delays.filter(delay => {
+      delay.locker == stop.locker and delay.reason is not :deposit_unconfirmed | :own_door_broken
+    })
+  }
+
+  expect delays == owed
+}
+
+fn Auditor.reminders_for(self, locker: LockerId) -> List<notices.Delay> {
+  var owed = List<notices.Delay>()
+  for parcel in @line_of(locker) {
+    if @parcels[parcel].place is :door(_, _) and @parcels[parcel].trip_has_ended {
+      owed.push(notices.Delay { parcel, locker, reason: :deposit_unconfirmed })
+    }
+  }
+
+  for (name, _), door in @doors {
+    parcel = door.parcel else continue
+    if name == locker and door.is_broken and @parcels[parcel].is_deposited {
+      owed.push(notices.Delay { parcel, locker, reason: :own_door_broken })
+    }
+  }
+
+  owed
 }
 
 fn Auditor.check_visit(self, visit: events.Visit, told: [Notice]) {

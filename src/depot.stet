@@ -155,7 +155,8 @@ spec fn Depot.lets_go(self, id: ParcelId, event: Event) -> Bool {
     :picked_up(about) => about.parcel == id and parcel.whereabouts is :at_door(_) | :in_locker
     :taken_out(removal) => removal.parcel == id
       and @lockers.get(parcel.destination) is some(locker)
-      and any door in locker.doors { door.holds(id) and door.stay() is some(:expired) }
+      and (is_shut_in(parcel, id, @lockers)
+        or any door in locker.doors { door.holds(id) and door.stay() is some(:expired) })
     else => false
   }
 }
@@ -247,6 +248,18 @@ pub fn Depot.handle(edit self, event: Event) {
     every stop in route.stops {
       reminds_of_all(@new_notices, old @new_notices.size, stop.locker, @parcels, @trips)
     }
+  }
+
+  // It also reminds the depot of each parcel there that's behind a broken door.
+  claim if succeeds and event is :van_departing(route) {
+    every stop in route.stops {
+      reminds_of_shut_in(@new_notices, old @new_notices.size, stop.locker, @parcels, @lockers)
+    }
+  }
+
+  // Such a parcel can always be taken out.
+  claim if event is :taken_out(removal) and (old @parcels).get(removal.parcel) is some(parcel) {
+    succeeds or not is_shut_in(parcel, removal.parcel, old @lockers)
   }
 
   // The stops and doors that people are sent to are the ones in the records.

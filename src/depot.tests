@@ -77,6 +77,7 @@ fn audit(
     event = if step < lockers.size { copy lockers[step] } else { random_event(edit rng) }
     planner.handle(event) catch refusal {
       if event is :low_door_asked(asked) { expect watcher.bar_to_low_door(asked.parcel) == refusal }
+      if event is :taken_out(removal) { expect not watcher.may_be_taken_out(removal.parcel) }
       expect planner.take_notices().is_empty()
       continue
     }

@@ -83,7 +83,9 @@ spec fn reminds_of_all(
   trips: Trips,
 ) -> Bool {
   every id, parcel in parcels {
-    if is_unconfirmed(parcel, id, locker, trips) { reminds_of(told, skipped, id, locker) }
+    if is_unconfirmed(parcel, id, locker, trips) {
+      reminds_of(told, skipped, id, locker, :deposit_unconfirmed)
+    }
   }
 }
 
@@ -93,10 +95,34 @@ spec fn is_unconfirmed(parcel: Parcel, id: ParcelId, locker: LockerId, trips: Tr
     and not (trips.get(van) is some(cargo) and cargo.has(id))
 }
 
-spec fn reminds_of(told: [Notice], skipped: Int, id: ParcelId, locker: LockerId) -> Bool {
+// Each parcel that has been deposited in that locker, behind a door that's broken, is reported.
+spec fn reminds_of_shut_in(
+  told: [Notice],
+  skipped: Int,
+  locker: LockerId,
+  parcels: Parcels,
+  lockers: Lockers,
+) -> Bool {
+  every id, parcel in parcels {
+    if parcel.destination == locker and is_shut_in(parcel, id, lockers) {
+      reminds_of(told, skipped, id, locker, :own_door_broken)
+    }
+  }
+}
+
+spec fn is_shut_in(parcel: Parcel, id: ParcelId, lockers: Lockers) -> Bool {
+  parcel.whereabouts is :in_locker
+    and lockers.get(parcel.destination)?.door_holding(id)?.is_broken == true
+}
+
+spec fn reminds_of(
+  told: [Notice],
+  skipped: Int,
+  id: ParcelId,
+  locker: LockerId,
+  reason: Reason,
+) -> Bool {
   any at, notice in told {
-    at >= skipped
-      and notice.news.value
-        == :delayed(notices.Delay { parcel: id, locker, reason: :deposit_unconfirmed })
+    at >= skipped and notice.news.value == :delayed(notices.Delay { parcel: id, locker, reason })
   }
 }

@@ -139,7 +139,7 @@ fn Depot.remind_of_unconfirmed(edit self, locker: LockerId) {
   for at, id in line {
     invariant every done in line[..at] {
       if @parcels.get(done) is some(parcel) and is_unconfirmed(parcel, done, locker, @trips) {
-        reminds_of(@new_notices, old @new_notices.size, done, locker)
+        reminds_of(@new_notices, old @new_notices.size, done, locker, :deposit_unconfirmed)
       }
     }
 
