@@ -42,6 +42,8 @@ These are settled, by the owner:
 14. Asking for a low door twice is the same as asking once.
 15. If the courier empties every door that they were told to, and nothing else changes but stays ending,
     each pending parcel gets a door.
+16. While my deposited parcel is behind a broken door, every van that leaves for my locker reminds the
+    depot.
 
 ## Other rules
 - A van is loaded for the doors that are expected to be free when it's due, less what other vans are
@@ -56,7 +58,8 @@ These are settled, by the owner:
 - If a van's parcels can't all have doors, those first in the locker's line get them.
 - A door that a courier was given stays taken until a report says that it's empty, however long that is.
 - Reminders of unconfirmed doors follow the loading list, stop by stop, in the order of the line and
-  before that stop's other delays. The van that left the door unconfirmed gives them too.
+  before that stop's other delays. The van that left the door unconfirmed gives them too. Next come
+  those of deposited parcels behind broken doors, expired or not, in the order that the doors were listed.
 - If a door won't open, the courier sends `door_broken`, `not_deposited` and `van_arrived` for another.
 - `door_pending` keeps no door, so another van's courier may empty that one and get it first.
 - A `taken_out` only leads to new doors if that locker is where its van last arrived on this trip.

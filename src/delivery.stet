@@ -215,7 +215,8 @@ fn Depot.take_out(edit self, van: VanId, id: ParcelId) {
 
   if @find(id).whereabouts is not :in_locker { fail Refusal.not_in_locker }
   locker = @parcels[id].destination
-  if @lockers[locker].door_of(id).stay() is not some(:expired) { fail Refusal.not_expired }
+  door = @lockers[locker].door_of(id)
+  if door.stay() is not some(:expired) and not door.is_broken { fail Refusal.not_expired }
 
   @lockers[locker].vacate(id, @now)
   @forget(id)

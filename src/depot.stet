@@ -251,7 +251,7 @@ pub fn Depot.handle(edit self, event: Event) {
   }
 
   // It also reminds the depot of each parcel there that's behind a broken door.
-  claim if succeeds and event is :van_departing(route) {
+  claim if succeeds and (old self).records_agree() and event is :van_departing(route) {
     every stop in route.stops {
       reminds_of_shut_in(@new_notices, old @new_notices.size, stop.locker, @parcels, @lockers)
     }

@@ -110,6 +110,22 @@ spec fn reminds_of_shut_in(
   }
 }
 
+// Whether both kinds of reminder have been made for that locker.
+spec fn Depot.has_reminded(self, skipped: Int, locker: LockerId) -> Bool {
+  opaque
+  reminds_of_all(@new_notices, skipped, locker, @parcels, @trips)
+    and reminds_of_shut_in(@new_notices, skipped, locker, @parcels, @lockers)
+}
+
+// No reminder has been lost since then, and no other has come to be owed.
+spec fn Depot.keeps_reminders(self, before: Depot) -> Bool {
+  every skipped: Int {
+    every locker: LockerId {
+      if before.has_reminded(skipped, locker) { @has_reminded(skipped, locker) }
+    }
+  }
+}
+
 spec fn is_shut_in(parcel: Parcel, id: ParcelId, lockers: Lockers) -> Bool {
   parcel.whereabouts is :in_locker
     and lockers.get(parcel.destination)?.door_holding(id)?.is_broken == true

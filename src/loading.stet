@@ -35,9 +35,7 @@ fn Depot.load(edit self, route: events.Route) {
   claim if fails { identical(self, old self) }
   claim if vans_agree(old @parcels, old @trips) { @lists_true_stops(old @new_notices.size) }
   claim if succeeds and lines_agree(old @parcels, old @lines, old @lockers) {
-    every stop in route.stops {
-      reminds_of_all(@new_notices, old @new_notices.size, stop.locker, @parcels, @trips)
-    }
+    every stop in route.stops { @has_reminded(old @new_notices.size, stop.locker) }
   }
 
   if @trips.has(route.van) { fail Refusal.van_is_out }
@@ -52,12 +50,10 @@ fn Depot.load(edit self, route: events.Route) {
 
   for at, outlook in outlooks {
     invariant if lines_agree(old @parcels, old @lines, old @lockers) {
-      every stop in route.stops[..at] {
-        reminds_of_all(@new_notices, old @new_notices.size, stop.locker, @parcels, @trips)
-      }
+      every stop in route.stops[..at] { @has_reminded(old @new_notices.size, stop.locker) }
     }
 
-    @leave_behind(route.stops[at].locker, outlook, cargo)
+    @report_stop(route.stops[at].locker, outlook, cargo)
   }
 }
 
@@ -114,13 +110,28 @@ fn Depot.start_trip(
   stops
 }
 
-fn Depot.leave_behind(edit self, locker: LockerId, outlook: Outlook, cargo: Set<ParcelId>) {
+// Tells the depot of each parcel for that locker that's held up.
+fn Depot.report_stop(edit self, locker: LockerId, outlook: Outlook, cargo: Set<ParcelId>) {
   proved require are_bound_for(@parcels, outlook.without_room, locker)
+  claim @keeps_reminders(old self)
   claim if lines_agree(old @parcels, old @lines, old @lockers) {
-    reminds_of_all(@new_notices, old @new_notices.size, locker, @parcels, @trips)
+    every skipped in 0..=old @new_notices.size { @has_reminded(skipped, locker) }
   }
 
   @remind_of_unconfirmed(locker)
+  @remind_of_shut_in(locker)
+  prove @keeps_reminders(old self)
+  prove if lines_agree(old @parcels, old @lines, old @lockers) {
+    every skipped in 0..=old @new_notices.size { @has_reminded(skipped, locker) }
+  }
+
+  @leave_behind(locker, outlook, cargo)
+}
+
+fn Depot.leave_behind(edit self, locker: LockerId, outlook: Outlook, cargo: Set<ParcelId>) {
+  proved require are_bound_for(@parcels, outlook.without_room, locker)
+  claim @keeps_reminders(old self)
+
   for id in outlook.with_room {
     if not cargo.has(id) { @delay(id, :van_full) }
   }
@@ -145,6 +156,30 @@ fn Depot.remind_of_unconfirmed(edit self, locker: LockerId) {
 
     if @parcels[id].whereabouts is :at_door(van) and not @is_on_trip(id, van) {
       @delay(id, :deposit_unconfirmed)
+    }
+  }
+}
+
+// Reports each parcel that has been deposited there, and whose door is broken.
+fn Depot.remind_of_shut_in(edit self, locker: LockerId) {
+  claim reminds_of_shut_in(@new_notices, old @new_notices.size, locker, @parcels, @lockers)
+
+  broken = @lockers[locker].doors.filter(door => door.is_broken)
+  prove every id, parcel in @parcels {
+    if parcel.destination == locker and is_shut_in(parcel, id, @lockers) {
+      any door in broken { door.holds(id) }
+    }
+  }
+
+  for at, door in broken {
+    invariant every done in broken[..at] {
+      if done.occupant is some(inside) and is_at(@parcels.get(inside.parcel), :in_locker, locker) {
+        reminds_of(@new_notices, old @new_notices.size, inside.parcel, locker, :own_door_broken)
+      }
+    }
+
+    if door.occupant is some(inside) and @parcels[inside.parcel].whereabouts is :in_locker {
+      @delay(inside.parcel, :own_door_broken)
     }
   }
 }
