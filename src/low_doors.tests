@@ -89,7 +89,7 @@ test "someone who was silent is asked again, unless they had asked for a low doo
   expect day.tell(asks_low("P1")) == told
 }
 
-test "nobody is asked who has said no, or has an open offer" {
+test "someone who had said no is asked again, but not someone who has an open offer" {
   var day = Story([locker("A", "S"), locker("B", "S_ S_", 334), parcel("P1", "A")])
   for name in ["P2", "P3"] {
     expect day.tell(parcel(name, "A")) == "offer {name} A locker_full B 334 08T08:00Z"
@@ -97,8 +97,69 @@ test "nobody is asked who has said no, or has an open offer" {
 
   expect day.tell(answers("P2", "B", false)) == "offer_closed P2 B declined"
   _ = day.wait(30m)
-  for name in ["P2", "P3"] { expect day.tell(asks_low(name)) == "" }
+  expect day.tell(asks_low("P2")) == "offer P2 A no_suitable_door B 334 08T08:30Z"
+  expect day.tell(asks_low("P3")) == ""
   expect day.wait(30m) == "offer_closed P3 B no_answer"
+}
+
+test "a no stands if a low door had been asked for by then, however often that's asked again" {
+  var day = Story([
+    locker("A", "S"),
+    locker("B", "S_ S_", 334),
+    parcel("Q", "A"),
+    parcel("P", "A"),
+    parcel("R", "A", "S_"),
+    answers("P", "B", false),
+    answers("R", "B", false),
+  ])
+  expect day.tell(asks_low("P")) == "offer P A no_suitable_door B 334 08T08:00Z"
+  expect day.tell(asks_low("R")) == ""
+  expect day.tell(answers("P", "B", false)) == "offer_closed P B declined"
+  expect day.tell(asks_low("P")) == ""
+  expect day.tell(departs("V", "A"))
+    == "loading_list V 20 [A [Q]]; delayed P A no_suitable_door; delayed R A no_suitable_door"
+}
+
+// P's recipient has said no to B. A has one door, which Q was ahead for until it was recalled.
+fn declined(kind: Str) -> Story {
+  var day = Story.at("11T12:00Z", Policy { quiet: quiet("22-7") }, [
+    locker("A", kind),
+    locker("B", "S_", 334),
+    parcel("Q", "A"),
+    parcel("P", "A"),
+  ])
+  expect day.tell(answers("P", "B", false)) == "offer_closed P B declined"
+  _ = day.tell(:parcel_recalled(about("Q")))
+  day
+}
+
+test "a request in quiet hours cancels a no too, and the round asks again" {
+  var day = declined("S")
+  expect day.wait(10h) == "" and day.tell(asks_low("P")) == ""
+  expect day.wait_until("12T06:10Z") == ["12T06:00Z offer P A no_suitable_door B 334 12T07:00Z"]
+  expect day.tell(answers("P", "B", true)) == "offer_closed P B accepted"
+  expect day.tell(departs("V", "A B")) == "loading_list V 20 [A [] B [P]]"
+}
+
+test "so does one for a parcel that's on a van or has a low door, which counts if it comes back" {
+  var day = declined("S_")
+  _ = day.tell(departs("V", "A"))
+  has_door = each(false, true)
+  if has_door { _ = day.tell(arrives("V", "A")) }
+  expect day.tell(asks_low("P")) == ""
+
+  _ = day.tell(:door_broken(door("A", 1)))
+  if has_door { _ = day.tell(:not_deposited(about("P"))) }
+  expect day.tell(returns("V"))
+    == "delayed P A brought_back; offer P A doors_broken B 334 11T13:00Z"
+}
+
+test "but not one that's refused" {
+  var day = declined("S")
+  for event in [departs("V", "A"), arrives("V", "A")] { _ = day.tell(event) }
+  expect day.tell(asks_low("P")) fails Refusal.too_late
+  for event in [Event.door_broken(door("A", 1)), :not_deposited(about("P"))] { _ = day.tell(event) }
+  expect day.tell(returns("V")) == "delayed P A brought_back"
 }
 
 // It's 21:30. A is full, and P2's recipient has just been offered B, which has these doors.
