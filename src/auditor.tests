@@ -231,6 +231,7 @@ fn Auditor.note_low_door(edit self, id: ParcelId, told: [Notice]) {
   }
 
   @parcels[id].label.low_door = true
+  @parcels[id].has_declined = false
   @lowered += 1
   for notice in told {
     expect match notice.news.value {

@@ -30,6 +30,8 @@ pub type Parcel {
     @id == old @id and @need.size == old @need.size and if old @need.wants_low { @need.wants_low }
   }
   claim every method except [want_low_door] { @need == old @need }
+  // A no never outlasts the needs that it was given for.
+  claim every method { @need == old @need or not @has_declined }
   // Nothing but an answer changes where a parcel goes.
   claim every method except [answer] { @destination == old @destination }
 
