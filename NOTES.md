@@ -88,7 +88,8 @@ These are settled, by the owner:
   as if they'd had no offer. If such a door is merely taken, the offer stays open.
 - Once a deposit is confirmed, `low_door_asked` is `too_late` even if the door is low, or was asked for.
 - A `door_pending` doesn't make it too late. If the door that's emptied is high, the parcel doesn't get it.
-- Someone who has said no isn't asked again about that parcel.
+- Someone who has said no isn't asked again about that parcel, unless they then newly ask for a low door
+  and that's accepted. If an older build took both the no and the request, the no stands.
 - An answer's time is when the worker gets it.
 - A new `--stay`, `--answer-time`, `--quiet` or `--days-off` only applies to the waits that begin after it.
 - An answer time that runs out just as the quiet begins ends then, but a stay that would end then lasts

@@ -41,7 +41,12 @@ pub fn Parcel.new(id: ParcelId, need: Need, destination: LockerId, rank: Int) ->
   Parcel { id, need, rank, destination }
 }
 
-pub fn Parcel.want_low_door(edit self) { @need.wants_low = true }
+pub fn Parcel.want_low_door(edit self) {
+  proved require not @need.wants_low  // Asking again mustn't cancel a later no.
+
+  @need.wants_low = true
+  @has_declined = false
+}
 
 pub fn Parcel.may_be_asked(self) -> Bool {
   @whereabouts is :at_depot and @offer is none and not @has_declined
