@@ -423,11 +423,7 @@ test "senders who act together as the quiet ends all come after the round" {
 test "whatever fails as the worker starts, a missed round is held just once" {
   set_time_limit(120s)
   with_machine(() => {
-    first = start_in_quiet_hours()
-    make_offer()
-    stop(first)
-    scenarios.move_clock(3h)
-
+    miss_a_round()
     options = "--quiet 9-11 --log notices.log"
     simulate(() => { _ = start_worker(options) })
     power_loss()
@@ -435,5 +431,35 @@ test "whatever fails as the worker starts, a missed round is held just once" {
     var logged = readable(log_text()).sorted_by(notice => notice.number)
     logged.dedup()
     expect offer_times(logged).size == 1
+  })
+}
+
+// P1 came in the quiet, and the worker was stopped until after the round.
+fn miss_a_round() {
+  first = start_in_quiet_hours()
+  make_offer()
+  stop(first)
+  scenarios.move_clock(3h)
+}
+
+test "a start that can't open its log or its socket leaves the missed round for the next" {
+  (log, blocks_socket) =
+    each(("missing/notices.log", false), ("/dev/null", false), ("notices.log", true))
+  with_machine(() => {
+    miss_a_round()
+    if blocks_socket {
+      scenarios.remove_file("data/socket")
+      scenarios.write_file("data/socket", "in the way")
+    }
+
+    expect run_command("run data --quiet 9-11 --log {log}").exit_code == 2
+    if blocks_socket { scenarios.remove_file("data/socket") }
+    scenarios.move_clock(2h)
+
+    _ = start_worker("--quiet 9-11 --log notices.log")
+    [asked] = readable(log_text()) else panic("there should only be the offer")
+    expect offer_times([asked]) == ["2027-03-01T14:00"]
+    expect asked.news.value is :offer(question) and question.deadline == asked.at + 20s
+    expect send([yes()]).exit_code == 0
   })
 }

@@ -1,6 +1,7 @@
 #!/usr/bin/env python3
 """Runs a real worker whose output goes wrong, in ways that the simulated machine can't show."""
 import contextlib
+import fcntl
 import json
 import os
 import resource
@@ -101,6 +102,17 @@ def senders_are_served_while_nobody_reads_and_no_notice_is_dropped():
         assert numbers_in(worker.stdout.readline() for _ in range(3)) == [1, 2, 3]
 
 
+def senders_are_served_while_another_program_has_locked_the_log():
+    with open("locked.log", "w") as log:
+        fcntl.flock(log, fcntl.LOCK_EX)
+        with running("locked", "--log", "locked.log"):
+            assert "accepted" in send("locked", type="van_departing", van="V", liters=0, stops=[])
+            assert os.path.getsize("locked.log") == 0
+            fcntl.flock(log, fcntl.LOCK_UN)
+            eventually(lambda: numbers_in(open("locked.log")) == [1])
+
+
 a_notice_survives_a_log_that_fills_up_in_the_middle_of_it()
 so_does_one_that_the_worker_logs_itself()
 senders_are_served_while_nobody_reads_and_no_notice_is_dropped()
+senders_are_served_while_another_program_has_locked_the_log()
