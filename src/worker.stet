@@ -71,6 +71,11 @@ fn serve_until_stopped(folder: Path, log: Path?, policy: Policy) {
 }
 
 fn serve(folder: Path, log: Path?, policy: Policy) {
+  // A start that can't open its log or its socket changes no record, so it can't use up a round.
+  claim before execute(_) {
+    net.listen_at returned _ and (log is none or open_log returned _)
+  }
+
   // This comes first, since starting can add notices that no worker has begun to write.
   was_interrupted = not next_batch().is_empty()
   _ = execute(:start(policy, Clock.now()))
