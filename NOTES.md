@@ -44,6 +44,7 @@ These are settled, by the owner:
     each pending parcel gets a door.
 16. While my deposited parcel is behind a broken door, every van that leaves for my locker reminds the
     depot.
+17. A start that can't open its log or its socket never costs me an offer.
 
 ## Other rules
 - A van is loaded for the doors that are expected to be free when it's due, less what other vans are
@@ -108,7 +109,7 @@ These are settled, by the owner:
 - The log has to be a regular file, so /dev/null or a pipe is refused. If it's a link, create the file
   that it leads to beforehand, since a new name isn't synced through a link.
 - The log is opened and locked for each batch, so it can be rotated by renaming it. Notices wait while
-  another program holds a lock on it.
+  another program holds a lock on it. A locked log counts as opened, so a start still holds its round.
 - Notices give times in UTC. A replay's times can't go backward, or be before 1970.
 - An event with an unknown field is refused. A wait or a stop is at most 30 days ahead, and the worker
   hangs up on a line of over 1 MiB, counting its newline.

@@ -76,13 +76,17 @@ fn serve(folder: Path, log: Path?, policy: Policy) {
     net.listen_at returned _ and (log is none or open_log returned _)
   }
 
-  // This comes first, since starting can add notices that no worker has begun to write.
-  was_interrupted = not next_batch().is_empty()
-  _ = execute(:start(policy, Clock.now()))
-
   // From here on, a log line that isn't read in time is dropped, so that it can't hold up senders.
   _serving = serving.begin()
   listener = net.listen_at(socket_in(folder))
+  if log is some(file) {
+    open_log(file) catch e { fail error.other("can't open the log: {e}") }
+  }
+
+  // This is asked beforehand, since starting can add notices that no worker has begun to write.
+  was_interrupted = not next_batch().is_empty()
+  _ = execute(:start(policy, Clock.now()))
+
   _ = tasks.all(
     () => tasks.workers(() => listener.next_client(), serve_sender),
     () => keep_deadlines(),
@@ -128,9 +132,7 @@ fn print_notices(log: Path?, was_interrupted: Bool) {
     }
   }
 
-  if log is some(file) {
-    open_log(file) catch e { fail error.other("can't open the log: {e}") }
-  } else if was_interrupted {
+  if log is none and was_interrupted {
     // The last worker may have left part of a line, which would spoil the first notice after it.
     print("\n")
   }
@@ -157,7 +159,12 @@ fn next_batch() -> List<Notice> {
 // Creates the log if it's missing. This refuses a device such as /dev/null, which `append_lines`
 // would accept without syncing it.
 fn open_log(file: Path) {
-  var turn = io.open_appender(file)
+  var turn = io.open_appender(file, wait: 0s) catch io.Error { reason: :busy, .. } {
+    // Waiting for a lock would hold up senders. This takes none, but fails if it's busy otherwise.
+    _ = io.open_to_write(file)
+    return
+  }
+
   turn.sync()
 }
 

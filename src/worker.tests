@@ -448,11 +448,16 @@ test "a start that can't open its log or its socket leaves the missed round for 
   with_machine(() => {
     miss_a_round()
     if blocks_socket {
-      scenarios.remove_file("data/socket")
-      scenarios.write_file("data/socket", "in the way")
+      scenarios.main_host().run_function(() => {
+        io.remove("data/socket")
+        io.save("data/socket", "in the way")
+      })
     }
 
-    expect run_command("run data --quiet 9-11 --log {log}").exit_code == 2
+    failed = run_command("run data --quiet 9-11 --log {log}")
+    expect failed.exit_code == 2
+    expect failed.stderr.contains(if blocks_socket { "can't listen" } else { "can't open the log" })
+
     if blocks_socket { scenarios.remove_file("data/socket") }
     scenarios.move_clock(2h)
 
