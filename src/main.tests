@@ -140,3 +140,22 @@ test "a replay holds the rounds that its clock reaches" with scenarios {
       == CommandResult { stdout: "{offer}\n" }
   })
 }
+
+test "an option that's given twice is refused by name, before anything is done" with scenarios {
+  (option, first, second) = each(
+    ("--days-off", "tue", "2027-03-29"),
+    ("--quiet", "22-7", "22-7"),
+    ("--stay", "48h", "72h"),
+    ("--answer-time", "1h", "2h"),
+    ("--look-ahead", "4h", "5h"),
+    ("--nearby", "500", "1000"),
+    ("--log", "one.log", "two.log"),
+  )
+  command = if option == "--log" { "run data" } else { each("replay -", "run data") }
+  scenarios.run(main, autostart: false, () => {
+    refused = run_command("{command} {option} {first} {option}={second}", input: day.join("\n"))
+    expect refused.exit_code == 2 and refused.stdout == ""
+    expect refused.stderr.contains("{option} was given twice")
+    expect scenarios.read_file("data/lock") is none
+  })
+}
