@@ -34,7 +34,7 @@ fn run(command: Command) -> Bool {
 }
 
 pub fn main() -> u8 {
-  options = cli.read<Options>("lockers") catch e { return cli.report(e) }
+  options = cli.read<Options>("lockers", reject_repeats: true) catch e { return cli.report(e) }
   all_accepted = run(options.command) catch e { return io.report(2, "lockers: {e}") }
   if all_accepted { 0 } else { 1 }
 }
