@@ -1,10 +1,7 @@
 # Notes
 
 ## Open questions
-- **Is it too late to ask for a low door once the courier has been given a high one?** The ticket accepts
-  `low_door_asked` until the deposit is confirmed. But the parcel may be behind that door already, so
-  keeping the door would break rule 2, and freeing it could break rule 1. So it's refused as `too_late`
-  while a high door is kept for the parcel. It can be asked again after a `not_deposited`, under a new `id`.
+None.
 
 These are settled, by the owner:
 - Events and notices are JSON lines. Something else has to send offers to recipients, and check that
@@ -21,6 +18,9 @@ These are settled, by the owner:
   back if they don't empty it.
 - A restart that ends the quiet early, such as from `22-9` to `22-7` at 8:00, holds no round. Those who
   came in the night wait for the next round, or for a van to leave them behind.
+- A worker that's started without `--quiet` holds no missed round.
+- `low_door_asked` is `too_late` while the courier has a high door for the parcel, which may be behind it
+  already. It can be asked again after a `not_deposited`, under a new `id`.
 
 ## Rules that must always hold
 1. My parcel is only given a compartment that is empty and working, and that it fits.
