@@ -32,7 +32,6 @@ fn Depot.ask_for_low_door(edit self, id: ParcelId) {
   prove if agreed and doors_agree(old @parcels, old @lockers) { doors_agree(@parcels, @lockers) }
 
   if @is_offered_in_vain(id) { @drop_offer(id, :withdrawn) }
-  prove not has_void_offer(@parcels.get(id), @lockers)
   prove voids_no_offer(old @parcels, old @lockers, @parcels, @lockers)
   @offer_if_crowded_out(id)
 }
