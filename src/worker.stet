@@ -159,6 +159,8 @@ fn next_batch() -> List<Notice> {
 // Creates the log if it's missing. This refuses a device such as /dev/null, which `append_lines`
 // would accept without syncing it.
 fn open_log(file: Path) {
+  claim if succeeds { io.open_appender returned _ or io.open_to_write returned _ }
+
   var turn = io.open_appender(file, wait: 0s) catch io.Error { reason: :busy, .. } {
     // Waiting for a lock would hold up senders. This takes none, but fails if it's busy otherwise.
     _ = io.open_to_write(file)
