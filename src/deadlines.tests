@@ -64,6 +64,26 @@ test "nor is one whose courier leaves an expired parcel in the way" {
   expect day.wait(48h) == "delayed P2 A door_not_emptied"
 }
 
+test "a parcel that was reported as delayed still gets its door after a late take-out" {
+  var day = Story([locker("A", "S")])
+  day.deliver("X", "A")
+  expect day.wait(48h) == "expired X A"
+  for event in [parcel("P", "A"), departs("V", "A")] { _ = day.tell(event) }
+  expect day.tell(arrives("V", "A")) == "take_out V X A 1; door_pending V P A 1"
+  expect day.wait_until("10T08:15Z") == ["10T08:00Z delayed P A door_not_emptied"]
+  expect day.tell(takes_out("V", "X")) == "door_assigned V P A 1"
+}
+
+test "a courier who asks late gets the only door, which the expired parcel's recipient emptied" {
+  var day = Story([locker("A", "S")])
+  day.deliver("X", "A")
+  expect day.wait(48h) == "expired X A"
+  for event in [parcel("P", "A"), departs("V", "A"), arrives("V", "A")] { _ = day.tell(event) }
+  expect day.wait(1m) == "" and day.tell(:picked_up(about("X"))) == ""
+  expect day.wait_until("10T08:15Z") == ["10T08:00Z delayed P A door_not_asked_for"]
+  expect day.tell(arrives("V", "A")) == "door_assigned V P A 1"
+}
+
 // Van V's courier has just been told that P1 gets door 1 once OLD is out.
 fn pending() -> Story {
   var day = Story([locker("A", "S S")])

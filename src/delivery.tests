@@ -206,6 +206,15 @@ test "a courier whose door won't open gives it up, and gets another" {
   expect day.tell(arrives("V", "A")) == "door_assigned V P1 A 2"
 }
 
+test "the door that replaces a broken one isn't the low one that a later parcel needs" {
+  var day =
+    Story([locker("A", "S_ M L"), parcel("P1", "A"), departs("V", "A"), parcel("P2", "A", "S_")])
+  expect day.tell(arrives("V", "A")) == "door_assigned V P1 A 2"
+  expect day.tell(:door_broken(door("A", 2))) == "delayed P1 A own_door_broken"
+  expect day.tell(:not_deposited(about("P1"))) == "delayed P1 A not_deposited"
+  expect day.tell(arrives("V", "A")) == "door_assigned V P1 A 3"
+}
+
 test "a door that may have a parcel behind it is held until the courier says" {
   var day = at_the_door()
   expect day.tell(returns("V")) == "delayed P1 A deposit_unconfirmed"

@@ -30,6 +30,26 @@ test "a small van takes the oldest parcels that fit in it, whatever their stop" 
     == "loading_list V 120 [A [] B [P1 P3]]; delayed P2 A van_full; delayed P4 A van_full"
 }
 
+test "a small van passes over a parcel that doesn't fit, and its own are reported late and back" {
+  var day = Story([
+    locker("A", "L L"),
+    locker("B", "L L"),
+    parcel("P1", "B", "L"),
+    parcel("P2", "A", "M"),
+    parcel("P3", "B"),
+    parcel("P4", "A"),
+  ])
+  stops: events.Stops = [
+    events.Stop { locker: LockerId("A"), minutes: 30 },
+    events.Stop { locker: LockerId("B"), minutes: 60 },
+  ]
+  expect day.tell(:van_departing(events.Route { van: VanId("V"), liters: 120, stops }))
+    == "loading_list V 120 [A [] B [P1 P3]]; delayed P2 A van_full; delayed P4 A van_full"
+  expect day.wait_until("08T10:00Z")
+    == ["08T09:00Z delayed P1 B van_late", "08T09:00Z delayed P3 B van_late"]
+  expect day.tell(returns("V")) == "delayed P1 B brought_back; delayed P3 B brought_back"
+}
+
 test "parcels take 20, 47 and 100 liters, and their names don't decide which goes first" {
   var day = Story([
     locker("A", "L L L L"),
@@ -65,6 +85,19 @@ test "a van that's due later is loaded for more pickups" {
   // At 6% an hour, 0.8 of the five go in three hours, 1.1 in four, and 2.1 in nine.
   (hours, list) = each((3, "0 [A []]"), (4, "20 [A [P1]]"), (9, "40 [A [P1 P2]]"))
   expect day.tell(departs("V", "A", minutes: hours * 60)).starts_with("loading_list V {list};")
+}
+
+test "vans that are out together share the pickups that are expected by the time each is due" {
+  var day = Story([locker("A", "S S S S S")])
+  day.deliver("O1 O2 O3 O4 O5", "A")
+  for name in ["P1", "P2", "P3"] { _ = day.tell(parcel(name, "A")) }
+  expect day.tell(departs("V1", "A", minutes: 180))
+    == "loading_list V1 0 [A []]; "
+      + "delayed P1 A locker_full; delayed P2 A locker_full; delayed P3 A locker_full"
+  expect day.tell(departs("V2", "A", minutes: 240))
+    == "loading_list V2 20 [A [P1]]; delayed P2 A locker_full; delayed P3 A locker_full"
+  expect day.tell(departs("V3", "A", minutes: 540))
+    == "loading_list V3 20 [A [P2]]; delayed P3 A locker_full"
 }
 
 test "more is loaded for a locker where people came quickly yesterday" {

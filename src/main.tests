@@ -64,6 +64,26 @@ test "replay reports each bad line, and carries on" with scenarios {
   })
 }
 
+test "replay loads only the parcels whose lines it accepted" with scenarios {
+  lines: List<Text> = [
+    day[0],
+    "oops",
+    "",
+    day[1].replace("P1", "MISSPELLED").replace("low_door", "low"),
+    day[1].replace("05:00:00", "05:20:00"),
+    day[1].replace("P1", "EARLY").replace("05:00:00", "05:15:00"),
+    day[3].replace("[", `[{"locker":"A","minutes":30},`),
+    day[3],
+  ]
+  roomy =
+    lines.join("\n").replace(`"doors":[`, `"doors":[{"door":2,"size":"small","height":"low"},`)
+  scenarios.run(main, autostart: false, () => {
+    played = replayed([roomy])
+    expect played.exit_code == 1 and played.stdout == "{loading_list}\n"
+    expect played.stderr.lines().size == 4 and played.stderr.contains("line 6: its time is before")
+  })
+}
+
 test "a locker can't have two doors with one number" with scenarios {
   line = day[0].replace("[", `[{"door":1,"size":"large","height":"high"},`)
   scenarios.run(main, autostart: false, () => {

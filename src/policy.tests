@@ -45,6 +45,16 @@ test "and in one that might be offered" {
   expect day.tell(parcel("P1", "A", "L")) == told
 }
 
+test "the stay, the answer time, the look-ahead and the reach all apply together" {
+  policy = Policy { stay: 10h, answer_time: 15m, look_ahead: 10h, nearby: 2000 }
+  var day = Story.at("11T08:30Z", policy, [locker("A", "S"), locker("B", "L", 1668)])
+  day.deliver("X", "B")
+  expect day.wait(30m) == ""
+  expect day.tell(parcel("P", "A", "L")) == "offer P A no_suitable_door B 1668 11T09:15Z"
+  expect day.wait_until("11T19:00Z")
+    == ["11T09:15Z offer_closed P B no_answer", "11T18:30Z expired X B"]
+}
+
 // In January that's from 21:00 to 6:00 UTC.
 fn nights() -> Policy { Policy { quiet: quiet("22-7") } }
 
