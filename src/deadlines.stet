@@ -21,6 +21,17 @@ pub fn Depot.advance(edit self, now: Moment) {
   @pass_deadlines(now)
 }
 
+// Moves the clock over a time when the worker was stopped, and takes on its new options. The rounds
+// that it missed aren't backdated, since their offers would lapse unseen.
+pub fn Depot.resume(edit self, take policy: Policy, now: Moment) {
+  @upgrade_visits()
+
+  has_missed = @has_missed_round(policy, now)
+  @pass_deadlines(now)
+  @policy = policy
+  if has_missed and @policy.allows_round(now) { @hold_round() }
+}
+
 pub fn Depot.has_work_by(self, now: Moment) -> Bool {
   @has_alarm_by(now) or @round_due_by(now) is not none
 }

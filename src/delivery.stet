@@ -8,31 +8,10 @@ fn Depot.arrive(edit self, van: VanId, locker: LockerId) {
   if not @trips.has(van) { fail Refusal.van_not_out }
   if not @lockers.has(locker) { fail Refusal.unknown_locker }
 
-  @last_stops[van] = locker
-  @take_outs[van] = @ranks_to_take_out(locker)
-  @order_take_outs(van, locker)
+  ordered_out = @begin_visit(van, locker)
   @repeat_doors(van, locker)
-  outcomes = @give_doors(van, locker)
+  outcomes = @give_doors(van, locker, ordered_out)
   @explain_unplaced(van, locker, outcomes)
-}
-
-fn Depot.ranks_to_take_out(self, locker: LockerId) -> Set<Int> {
-  Set.of(@lockers[locker].to_take_out().map(id => @parcels[id].rank))
-}
-
-fn Depot.order_take_outs(edit self, van: VanId, locker: LockerId) {
-  claim if doors_agree(@parcels, @lockers) { @names_true_doors(old @new_notices.size) }
-
-  for door in @lockers[locker].doors.filter(each => each.awaits_take_out()) {
-    invariant has_no_list(@new_notices, old @new_notices.size)
-
-    inside = door.occupant else panic("a door that awaits a take-out has a parcel")
-    prove if doors_agree(@parcels, @lockers) {
-      @lockers[locker].door_holding(inside.parcel) == door
-    }
-
-    @tell(:take_out(AtDoor { van, parcel: inside.parcel, locker, door: door.number }))
-  }
 }
 
 // Tells the courier again of the doors that they already have.
@@ -89,8 +68,14 @@ fn Depot.cargo_for(self, van: VanId, locker: LockerId, whereabouts: Whereabouts)
     .map(id => copy @parcels[id])
 }
 
-// Tells the courier each door that it gives, and returns how every parcel fared.
-fn Depot.give_doors(edit self, van: VanId, locker: LockerId) -> List<(ParcelId, Placement)> {
+// Tells the courier each door that it gives, and returns how every parcel fared. A parcel may be
+// left waiting for the door of one that's `ordered_out`.
+fn Depot.give_doors(
+  edit self,
+  van: VanId,
+  locker: LockerId,
+  ordered_out: Set<ParcelId>,
+) -> List<(ParcelId, Placement)> {
   claim if (old self).records_agree() { @names_true_doors(old @new_notices.size) }
   claim if (old self).records_agree() { @keeps_doors_true(old self) }
 
@@ -99,8 +84,7 @@ fn Depot.give_doors(edit self, van: VanId, locker: LockerId) -> List<(ParcelId, 
     every parcel in aboard { @lockers.get(locker)?.need_of(parcel.id) is none }
   }
 
-  ordered_out = @lockers[locker].to_take_out().filter(id => @take_outs[van].has(@parcels[id].rank))
-  placements = @lockers[locker].assign(aboard, @needs_after(van, locker), Set.of(ordered_out))
+  placements = @lockers[locker].assign(aboard, @needs_after(van, locker), ordered_out)
   prove if (old self).records_agree() {
     every at, parcel in aboard {
       if placements[at] is :door(number) {
@@ -223,7 +207,7 @@ fn Depot.take_out(edit self, van: VanId, id: ParcelId) {
   prove if (old self).records_agree() { @records_agree() }
 
   // The report may come late, and a door that's given to a van that has left would stay taken.
-  if @last_stops.get(van) == locker { _ = @give_doors(van, locker) }
+  if @is_visiting(van, locker) { _ = @give_doors(van, locker, @still_ordered_out(van)) }
 }
 
 // A locker may report the same state many times, and only a change counts.

@@ -14,7 +14,7 @@ import ./policy { Policy }
 import ./room { Room }
 import ./sizes { DoorKind, Need, SizeClass }
 
-part loading, offers, low_doors, delivery, deadlines, rounds, reports, records, directions
+part loading, offers, low_doors, delivery, visits, deadlines, rounds, reports, records, directions
 
 pub type Depot {
   pub policy: Policy = Policy {},
@@ -30,13 +30,10 @@ pub type Depot {
   parcel_count: Int = 0,
   notice_count: Int = 0,
   new_notices: List<Notice> = [],
-  // Where each van that's out last arrived, if it has made a stop.
-  last_stops: Map<VanId, LockerId> = Map(),
+  last_stops: Map<VanId, LockerId> = Map(),  // See visits.stet.
   // When the latest morning round was held, so that a clock that's set back can't repeat it.
   last_round: Moment = Moment.epoch(),
-  // The parcels that each van's courier was told to take out at its last stop. They go by rank,
-  // since an id can be used again.
-  take_outs: Map<VanId, Set<Int>> = Map(),
+  take_outs: Map<VanId, Set<Int>> = Map(),  // See visits.stet.
 }
   // Only an arrival, an answer or a request for a low door says where a parcel goes, or what it
   // needs.
@@ -92,7 +89,7 @@ pub type Depot {
   claim every method except [
     handle,
     arrive,
-    order_take_outs,
+    begin_visit,
     repeat_doors,
     give_doors,
     send_to_door,

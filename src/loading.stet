@@ -216,8 +216,7 @@ fn Depot.why_no_room(self, id: ParcelId) -> Reason {
 
 fn Depot.unload(edit self, van: VanId) {
   cargo = @trips.swap_remove(van) else fail Refusal.van_not_out
-  @last_stops.swap_remove(van)
-  @take_outs.swap_remove(van)
+  @end_visit(van)
   for id in cargo {
     invariant if vans_agree(old @parcels, old @trips) {
       every other, parcel in @parcels {

@@ -9,21 +9,11 @@ fn Depot.round_due_by(self, now: Moment) -> Moment? {
   if @parcels.is_empty() { none } else { @policy.first_round(max(@now, @last_round), now) }
 }
 
-// Moves the clock over a time when the worker was stopped, and takes on its new options. The rounds
-// that it missed aren't backdated, since their offers would lapse unseen.
-pub fn Depot.resume(edit self, take policy: Policy, now: Moment) {
-  // An older build didn't save what couriers were told, so go by what had expired when it stopped.
-  for van, locker in @last_stops {
-    if not @take_outs.has(van) { @take_outs[van] = @ranks_to_take_out(locker) }
-  }
-
-  // New quiet hours may have ended meanwhile too, but a day that has had its round missed nothing.
+// Whether a round fell due while the worker was stopped, by its old options or its new ones. The
+// new ones can't add a round to a day that has had its own.
+fn Depot.has_missed_round(self, new_policy: Policy, now: Moment) -> Bool {
   since = max(@now, calendar.end_of_day(@last_round))
-  has_missed = @round_due_by(now) is not none or policy.first_round(since, now) is not none
-
-  @pass_deadlines(now)
-  @policy = policy
-  if has_missed and @policy.allows_round(now) { @hold_round() }
+  @round_due_by(now) is not none or new_policy.first_round(since, now) is not none
 }
 
 // This comes to the same as `offer_if_crowded_out` for each parcel in turn, but looks at each

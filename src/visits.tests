@@ -1,8 +1,93 @@
-// Draws whole visits to a locker whose stays are ending, by a courier who does as they're told.
 import random
-import ./notices { News }
-import ./story { Story, about, arrives, departs, locker, parcel, returns, takes_out }
-import ./events
+import ./story { Story, about, arrives, departs, door, locker, parcel, returns, takes_out }
+
+// X is behind door 2, and Y behind door 1. V's courier came between the ends of their stays.
+fn between_two_stays() -> Story {
+  var day = Story([
+    locker("A", "S M"),
+    parcel("X", "A", "M"),
+    parcel("Y", "A"),
+    departs("V", "A"),
+    arrives("V", "A"),
+    :deposited(about("X")),
+  ])
+  _ = day.wait(2m)
+  for event in [Event.deposited(about("Y")), returns("V")] { _ = day.tell(event) }
+  expect day.wait(48h - 1m) == "expired X A"
+  for event in [parcel("P", "A"), departs("V", "A")] { _ = day.tell(event) }
+  expect day.tell(arrives("V", "A")) == "take_out V X A 2; door_pending V P A 2"
+  day
+}
+
+test "a parcel gets the door that was emptied for it, though another stay has just ended" {
+  var day = between_two_stays()
+  expect day.wait(2m) == "expired Y A"
+  expect day.tell(takes_out("V", "X")) == "door_assigned V P A 2"
+  expect day.tell(:deposited(about("P"))) == "ready P A 2 12T07:03Z"
+  expect day.wait(2h) == "" and day.tell(returns("V")) == ""
+}
+
+test "it waits for that other door if its courier has asked again, and been told to empty it" {
+  var day = between_two_stays()
+  _ = day.wait(2m)
+  expect day.tell(arrives("V", "A")) == "take_out V Y A 1; take_out V X A 2; door_pending V P A 1"
+  expect day.tell(takes_out("V", "X")) == ""
+  expect day.tell(takes_out("V", "Y")) == "door_assigned V P A 1"
+}
+
+test "it doesn't wait for an expired parcel whose door was repaired after the courier asked" {
+  var day = Story([locker("A", "S M L")])
+  day.deliver("X Y Z", "A")
+  _ = day.wait(48h)
+  for event in [parcel("P", "A"), departs("V", "A")] { _ = day.tell(event) }
+  has_asked_before = each(false, true)
+  if has_asked_before { _ = day.tell(arrives("V", "A")) }
+
+  _ = day.tell(:door_broken(door("A", 1)))
+  expect day.tell(arrives("V", "A")) == "take_out V Y A 2; take_out V Z A 3; door_pending V P A 2"
+  expect day.tell(:door_repaired(door("A", 1))) == "" and day.tell(takes_out("V", "Z")) == ""
+  expect day.tell(takes_out("V", "Y")) == "door_assigned V P A 2"
+  _ = day.tell(:deposited(about("P")))
+  expect day.tell(arrives("V", "A")) == "take_out V X A 1"
+}
+
+test "nor for a new parcel that has the id of one that the courier was told to take out" {
+  var day = Story([locker("A", "S M")])
+  day.deliver("X Y", "A")
+  _ = day.wait(48h)
+  for event in [parcel("P", "A"), departs("V", "A"), arrives("V", "A"), :picked_up(about("X"))] {
+    _ = day.tell(event)
+  }
+
+  day.deliver("X", "A")
+  expect day.wait(48h).ends_with("expired X A")
+  expect day.tell(takes_out("V", "Y")) == "door_assigned V P A 2"
+}
+
+test "each courier is held to what they were told themselves" {
+  var day = between_two_stays()
+  _ = day.wait(2m)
+  _ = day.tell(departs("W", "A"))
+  expect day.tell(arrives("W", "A")) == "take_out W Y A 1; take_out W X A 2"
+  expect day.tell(takes_out("V", "X")) == "door_assigned V P A 2"
+}
+
+test "a door that breaks after the courier was told to empty it isn't waited for" {
+  var day = between_two_stays()
+  _ = day.wait(2m)
+  for event in [arrives("V", "A"), :door_broken(door("A", 1))] { _ = day.tell(event) }
+  expect day.tell(takes_out("V", "X")) == "door_assigned V P A 2"
+}
+
+test "a visit goes on across a restart in which a stay ends, even from a build that saved less" {
+  var day = between_two_stays()
+  is_from_older_build = each(false, true)
+  if is_from_older_build { day.depot.take_outs.clear() } else { _ = day.wait(2m) }
+
+  day.now += 2m
+  day.depot.resume(Policy {}, day.now)
+  expect day.tell(takes_out("V", "X")).ends_with("door_assigned V P A 2")
+}
 
 const kinds: List<Text> = ["S", "S", "S_", "M", "M_", "L", "L_"]
 
@@ -25,6 +110,7 @@ fn given_doors(told: [News]) -> List<Text> {
   told.filter_map(news => if news is :door_assigned(given) { some("{given.parcel}") } else { none })
 }
 
+// Draws a whole visit to a locker whose stays are ending, by a courier who does as they're told.
 // Returns how many parcels were pending.
 fn visit(edit rng: random.Rng) -> Int {
   var day = Story([locker("A", some_kinds(edit rng, 8).join(" "))])
