@@ -14,7 +14,17 @@ import ./policy { Policy }
 import ./room { Room }
 import ./sizes { DoorKind, Need, SizeClass }
 
-part loading, offers, low_doors, delivery, visits, deadlines, rounds, reports, records, directions
+part outlook
+part loading
+part offers
+part low_doors
+part delivery
+part visits
+part deadlines
+part rounds
+part reports
+part records
+part directions
 
 pub type Depot {
   pub policy: Policy = Policy {},
