@@ -35,26 +35,6 @@ fn Depot.repeat_doors(edit self, van: VanId, locker: LockerId) {
   }
 }
 
-fn Depot.explain_unplaced(
-  edit self,
-  van: VanId,
-  locker: LockerId,
-  outcomes: [(ParcelId, Placement)],
-) {
-  claim @keeps_doors_true(old self)
-
-  for (id, placement) in outcomes {
-    match placement {
-      :door(_) => {}
-      :after_take_out(door) => {
-        @expect_progress(id, courier_slack, or_report: :door_not_emptied)
-        @tell(:door_pending(AtDoor { van, parcel: id, locker, door }))
-      }
-      :no_room => @delay(id, @why_no_room(id))
-    }
-  }
-}
-
 // This trip's parcels that are bound for a locker and have got so far, in the order of its line.
 fn Depot.cargo_for(self, van: VanId, locker: LockerId, whereabouts: Whereabouts) -> List<Parcel> {
   claim if lines_agree(@parcels, @lines, @lockers) and whereabouts is not :at_depot {

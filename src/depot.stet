@@ -20,6 +20,7 @@ part offers
 part low_doors
 part delivery
 part visits
+part delays
 part deadlines
 part rounds
 part reports
@@ -381,16 +382,4 @@ fn Depot.tell(edit self, take news: News) {
 
   @notice_count += 1
   @new_notices.push(Notice { number: @notice_count, at: @now, news: format.Flat(news) })
-}
-
-fn Depot.delay(edit self, id: ParcelId, reason: Reason) {
-  claim @keeps_doors_true(old self)
-
-  // The reason stands until the parcel moves, except that at the depot the vans may stop coming.
-  @parcels[id].overdue = none
-  if @parcels[id].whereabouts is :at_depot and reason is not :no_van {
-    @expect_progress(id, van_interval, or_report: :no_van)
-  }
-
-  @tell(:delayed(notices.Delay { parcel: id, locker: @parcels[id].destination, reason }))
 }

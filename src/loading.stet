@@ -25,7 +25,7 @@ fn Depot.load(edit self, route: events.Route) {
       every stop in route.stops[..at] { @has_reminded(old @new_notices.size, stop.locker) }
     }
 
-    @report_stop(route.stops[at].locker, outlook, cargo)
+    @explain_hold_ups(route.stops[at].locker, outlook, cargo)
   }
 }
 
@@ -82,80 +82,6 @@ fn Depot.start_trip(
   stops
 }
 
-// Tells the depot of each parcel for that locker that's held up.
-fn Depot.report_stop(edit self, locker: LockerId, outlook: Outlook, cargo: Set<ParcelId>) {
-  proved require are_bound_for(@parcels, outlook.without_room, locker)
-  claim @keeps_reminders(old self)
-  claim if lines_agree(old @parcels, old @lines, old @lockers) {
-    every skipped in 0..=old @new_notices.size { @has_reminded(skipped, locker) }
-  }
-
-  @remind_of_unconfirmed(locker)
-  @remind_of_shut_in(locker)
-  prove @keeps_reminders(old self)
-  prove if lines_agree(old @parcels, old @lines, old @lockers) {
-    every skipped in 0..=old @new_notices.size { @has_reminded(skipped, locker) }
-  }
-
-  @leave_behind(locker, outlook, cargo)
-}
-
-fn Depot.leave_behind(edit self, locker: LockerId, outlook: Outlook, cargo: Set<ParcelId>) {
-  proved require are_bound_for(@parcels, outlook.without_room, locker)
-  claim @keeps_reminders(old self)
-
-  for id in outlook.with_room {
-    if not cargo.has(id) { @delay(id, :van_full) }
-  }
-
-  for id in outlook.without_room { @delay(id, @why_no_room(id)) }
-  @offer_nearby(locker, outlook.without_room)
-}
-
-// Reports each parcel that still has a door kept for it there, from a trip that has ended.
-fn Depot.remind_of_unconfirmed(edit self, locker: LockerId) {
-  claim if lines_agree(old @parcels, old @lines, old @lockers) {
-    reminds_of_all(@new_notices, old @new_notices.size, locker, @parcels, @trips)
-  }
-
-  line = copy @lines[locker]
-  for at, id in line {
-    invariant every done in line[..at] {
-      if @parcels.get(done) is some(parcel) and is_unconfirmed(parcel, done, locker, @trips) {
-        reminds_of(@new_notices, old @new_notices.size, done, locker, :deposit_unconfirmed)
-      }
-    }
-
-    if @parcels[id].whereabouts is :at_door(van) and not @is_on_trip(id, van) {
-      @delay(id, :deposit_unconfirmed)
-    }
-  }
-}
-
-// Reports each parcel that has been deposited there, and whose door is broken.
-fn Depot.remind_of_shut_in(edit self, locker: LockerId) {
-  claim reminds_of_shut_in(@new_notices, old @new_notices.size, locker, @parcels, @lockers)
-
-  broken = @lockers[locker].doors.filter(door => door.is_broken)
-  prove every id, parcel in @parcels {
-    if parcel.destination == locker and is_shut_in(parcel, id, @lockers) {
-      any door in broken { door.holds(id) }
-    }
-  }
-
-  for at, door in broken {
-    invariant every done in broken[..at] {
-      if done.occupant is some(inside) and is_at(@parcels.get(inside.parcel), :in_locker, locker) {
-        reminds_of(@new_notices, old @new_notices.size, inside.parcel, locker, :own_door_broken)
-      }
-    }
-
-    if door.occupant is some(inside) and @parcels[inside.parcel].whereabouts is :in_locker {
-      @delay(inside.parcel, :own_door_broken)
-    }
-  }
-}
-
 // Whether that van is out with this parcel. It may instead have returned, and even left again.
 fn Depot.is_on_trip(self, id: ParcelId, van: VanId) -> Bool {
   @trips.get(van) is some(cargo) and cargo.has(id)
@@ -173,17 +99,6 @@ fn Depot.fill_van(self, candidates: [ParcelId], liters: Int) -> Set<ParcelId> {
   }
 
   cargo
-}
-
-fn Depot.why_no_room(self, id: ParcelId) -> Reason {
-  parcel = @parcels[id]
-  doors = @lockers[parcel.destination].doors
-  if not doors.any(door => door.kind.suits(parcel.need)) { return :no_suitable_door }
-  if not doors.any(door => door.kind.suits(parcel.need) and not door.is_broken) {
-    return :doors_broken
-  }
-
-  :locker_full
 }
 
 fn Depot.unload(edit self, van: VanId) {

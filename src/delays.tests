@@ -156,3 +156,81 @@ test "a day off is 23 or 25 hours long when the clock changes" {
   var day = Story.at(arrival, policy, [locker("A", "S"), parcel("P1", "A")])
   expect day.wait_until("2027-12-01T00:00Z") == ["{report} delayed P1 A no_van"]
 }
+
+test "each van that leaves for a locker reminds the depot of a door that was never confirmed" {
+  var day = Story([locker("A", "S"), parcel("P1", "A"), departs("V1", "A"), arrives("V1", "A")])
+  expect day.tell(returns("V1")) == "delayed P1 A deposit_unconfirmed"
+  _ = day.tell(parcel("P2", "A"))
+  for van in ["V1", "V2"] {
+    expect day.wait(24h) == ""
+    expect day.tell(departs(van, "A"))
+      == "loading_list {van} 0 [A []]; delayed P1 A deposit_unconfirmed; delayed P2 A locker_full"
+    expect day.tell(returns(van)) == ""
+  }
+
+  expect day.tell(:deposited(about("P1"))) == "ready P1 A 1 12T07:00Z"
+  expect day.tell(departs("V1", "A")) == "loading_list V1 0 [A []]; delayed P2 A locker_full"
+}
+
+test "but not while its trip lasts, or if the van goes elsewhere, or once the door is given up" {
+  var day = Story([locker("A", "S"), locker("B", "S"), parcel("P1", "A"), departs("V1", "A")])
+  _ = day.tell(arrives("V1", "A"))
+  expect day.tell(departs("V2", "A")) == "loading_list V2 0 [A []]"
+  expect day.tell(returns("V1")) == "delayed P1 A deposit_unconfirmed"
+  expect day.tell(returns("V2")) == ""
+
+  expect day.tell(departs("V1", "B")) == "loading_list V1 0 [B []]"
+  expect day.tell(departs("V2", "A"))
+    == "loading_list V2 0 [A []]; delayed P1 A deposit_unconfirmed"
+  expect day.tell(:not_deposited(about("P1"))) == "delayed P1 A brought_back"
+  expect day.tell(departs("V3", "A")) == "loading_list V3 20 [A [P1]]"
+}
+
+test "reminders go stop by stop, in the order of the line, before that stop's other delays" {
+  var day = Story([locker("A", "S M S"), locker("B", "S")])
+  for event in [parcel("Z", "A", "M"), parcel("Y", "A"), parcel("X", "B"), departs("V", "A B")] {
+    _ = day.tell(event)
+  }
+
+  for event in [arrives("V", "A"), arrives("V", "B"), returns("V"), :door_broken(door("A", 1))] {
+    _ = day.tell(event)
+  }
+
+  for event in [parcel("P1", "A"), parcel("P2", "B")] { _ = day.tell(event) }
+  expect day.tell(departs("W", "B A", liters: 0))
+    == "loading_list W 0 [B [] A []]; delayed X B deposit_unconfirmed; delayed P2 B locker_full; "
+      + "delayed Z A deposit_unconfirmed; delayed Y A deposit_unconfirmed; delayed P1 A van_full"
+}
+
+test "each van reminds the depot of parcels behind broken doors, by door, after unconfirmed ones" {
+  var day = Story([locker("A", "S M L"), parcel("X", "A", "M"), departs("V", "A")])
+  for event in [arrives("V", "A"), :deposited(about("X")), returns("V")] { _ = day.tell(event) }
+  expect day.wait(48h) == "expired X A"
+  for event in [parcel("Y", "A"), parcel("Z", "A", "L"), departs("V", "A"), arrives("V", "A")] {
+    _ = day.tell(event)
+  }
+
+  for event in [Event.deposited(about("Y")), returns("V")] { _ = day.tell(event) }
+  for number in [2, 1, 3] { _ = day.tell(:door_broken(door("A", number))) }
+  _ = day.tell(parcel("P", "A"))
+  expect day.tell(departs("V", "A"))
+    == "loading_list V 0 [A []]; delayed Z A deposit_unconfirmed; delayed Y A own_door_broken; "
+      + "delayed X A own_door_broken; delayed P A doors_broken"
+
+  expect day.tell(:door_repaired(door("A", 1))) == "ready Y A 1 12T07:00Z"
+  expect day.tell(departs("W", "A"))
+    == "loading_list W 0 [A []]; delayed Z A deposit_unconfirmed; delayed X A own_door_broken; "
+      + "delayed P A locker_full"
+}
+
+test "those go in the order that the doors were listed, whatever their numbers" {
+  :locker_added(listed) = locker("A", "S S") else panic("that adds a locker")
+  backward = events.NewLocker { ..listed, doors: listed.doors.reversed() }
+  var day = Story([Event.locker_added(backward), locker("B", "S")])
+  day.deliver("IN2 IN1", "A")
+  expect day.tell(:door_broken(door("A", 1))) == "delayed IN1 A own_door_broken"
+  expect day.tell(:door_broken(door("A", 2))) == "delayed IN2 A own_door_broken"
+  expect day.tell(departs("V", "B")) == "loading_list V 0 [B []]"
+  expect day.tell(departs("W", "A"))
+    == "loading_list W 0 [A []]; delayed IN2 A own_door_broken; delayed IN1 A own_door_broken"
+}
