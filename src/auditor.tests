@@ -102,7 +102,7 @@ pub fn Auditor.follow_round(edit self, now: Moment, told: [Notice]) {
   }
 
   expect arrivals.is_sorted()
-  @check_stranded(@parcels.keys())
+  @check_unserved(@parcels.keys())
   @last_round = now
   @asked_in_rounds += arrivals.size
 }
@@ -130,9 +130,9 @@ pub fn Auditor.follow(edit self, event: Event, now: Moment, told: [Notice]) {
   }
 
   if event is :van_arrived(visit) { @check_visit(visit, told) }
-  if event is :door_broken(_) and not @time_off.is_quiet(now) { @check_stranded(served_before) }
+  if event is :door_broken(_) and not @time_off.is_quiet(now) { @check_unserved(served_before) }
   if event is :low_door_asked(about) and is_new_request and not @time_off.is_quiet(now) {
-    @check_stranded([about.parcel])
+    @check_unserved([about.parcel])
   }
 
   if event is :time_passed {
@@ -389,7 +389,7 @@ fn Auditor.check_open_offers(self) {
 
 // None of these who has no suitable door goes unasked while another locker has one to
 // spare, whatever its line may need. It takes every locker to be within reach.
-fn Auditor.check_stranded(self, ids: [ParcelId]) {
+fn Auditor.check_unserved(self, ids: [ParcelId]) {
   for id in ids {
     parcel = @parcels[id]
     if @can_serve(parcel.label.locker, parcel.label) or parcel.place is not :depot { continue }

@@ -27,13 +27,9 @@ fn Depot.delay(edit self, id: ParcelId, reason: Reason) {
 
 fn Depot.why_no_room(self, id: ParcelId) -> Reason {
   parcel = @parcels[id]
-  doors = @lockers[parcel.destination].doors
-  if not doors.any(door => door.kind.suits(parcel.need)) { return :no_suitable_door }
-  if not doors.any(door => door.kind.suits(parcel.need) and not door.is_broken) {
-    return :doors_broken
-  }
-
-  :locker_full
+  locker = @lockers[parcel.destination]
+  if not locker.doors.any(door => door.kind.suits(parcel.need)) { return :no_suitable_door }
+  if locker.serves(parcel.need) { :locker_full } else { :doors_broken }
 }
 
 // Tells the depot of each parcel that's held up, for one stop of a van that's leaving.

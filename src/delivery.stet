@@ -193,7 +193,7 @@ fn Depot.take_out(edit self, van: VanId, id: ParcelId) {
 // A locker may report the same state many times, and only a change counts.
 fn Depot.set_broken(edit self, about: events.AboutDoor, is_broken: Bool) {
   claim if lines_agree(old @parcels, old @lines, old @lockers) {
-    voids_no_offer(old @parcels, old @lockers, @parcels, @lockers)
+    keeps_offers_served(old @parcels, old @lockers, @parcels, @lockers)
   }
 
   edit locker = @lockers.get(about.locker) else fail Refusal.unknown_locker
@@ -212,5 +212,5 @@ fn Depot.set_broken(edit self, about: events.AboutDoor, is_broken: Bool) {
     }
   }
 
-  if is_broken { @offer_to_stranded(about.locker, lost: door.kind) }
+  if is_broken { @offer_to_unserved(about.locker, lost: door.kind) }
 }

@@ -89,7 +89,7 @@ pub type Depot {
   }
   // No offer is made of a locker that has no working door to suit its parcel.
   claim every method except [handle, set_broken] {
-    voids_no_offer(old @parcels, old @lockers, @parcels, @lockers)
+    keeps_offers_served(old @parcels, old @lockers, @parcels, @lockers)
   }
   // A notice is kept as it is until it's taken.
   claim every method except [take_notices] { (old @new_notices).is_prefix_of(@new_notices) }
@@ -183,7 +183,9 @@ pub Depot is Bytes
 
 pub fn Depot.new() -> Depot {
   claim result.records_agree()
-  claim every id: ParcelId { not has_void_offer(result.parcels.get(id), result.lockers) }
+  claim every id: ParcelId {
+    not has_unserved_offer(result.parcels.get(id), result.lockers)
+  }
 
   Depot {}
 }
@@ -248,7 +250,7 @@ pub fn Depot.handle(edit self, event: Event) {
 
   // No offer stays open once its locker has no working door that suits its parcel.
   claim if (old self).records_agree() {
-    voids_no_offer(old @parcels, old @lockers, @parcels, @lockers)
+    keeps_offers_served(old @parcels, old @lockers, @parcels, @lockers)
   }
 
   // A van that leaves reminds the depot of each door at its stops that was left unconfirmed.

@@ -43,7 +43,7 @@ spec fn Locker.has_working(self, kind: DoorKind) -> Bool {
   any door in @doors { not door.is_broken and door.kind == kind }
 }
 
-// Whether some working door suits that need, even if it's occupied.
+// What claims say for `serves`.
 pub spec fn Locker.can_serve(self, need: Need) -> Bool {
   opaque
   any door in @doors { not door.is_broken and door.kind.suits(need) }
@@ -126,11 +126,12 @@ fn Locker.recount(edit self, now: Moment) {
   @pickups.set_waiting(@doors.count(door => door.awaits_pickup()), now)
 }
 
-// The kinds of door that aren't all broken, whether or not any is empty.
-pub fn Locker.working_kinds(self) -> Set<DoorKind> {
-  claim every need: Need { result.any(kind => kind.suits(need)) == @can_serve(need) }
+// Whether some working door suits that need, even if it's occupied. A need that has none here, or a
+// parcel or an offer with such a need, is called unserved.
+pub fn Locker.serves(self, need: Need) -> Bool {
+  claim result == @can_serve(need)
 
-  Set.of(@doors.filter(door => not door.is_broken).map(door => door.kind))
+  @doors.any(door => not door.is_broken and door.kind.suits(need))
 }
 
 // The expired parcels that a courier could get at.

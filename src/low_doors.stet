@@ -31,16 +31,15 @@ fn Depot.ask_for_low_door(edit self, id: ParcelId) {
   prove if agreed { lines_agree(@parcels, @lines, @lockers) }
   prove if agreed and doors_agree(old @parcels, old @lockers) { doors_agree(@parcels, @lockers) }
 
-  if @is_offered_in_vain(id) { @drop_offer(id, :withdrawn) }
-  prove voids_no_offer(old @parcels, old @lockers, @parcels, @lockers)
+  if @is_offer_unserved(id) { @drop_offer(id, :withdrawn) }
+  prove keeps_offers_served(old @parcels, old @lockers, @parcels, @lockers)
   @offer_if_crowded_out(id)
 }
 
-// Whether it has an open offer of a locker where no working door suits it.
-fn Depot.is_offered_in_vain(self, id: ParcelId) -> Bool {
-  claim result == has_void_offer(@parcels.get(id), @lockers)
+fn Depot.is_offer_unserved(self, id: ParcelId) -> Bool {
+  claim result == has_unserved_offer(@parcels.get(id), @lockers)
 
   parcel = @parcels[id]
   offer = parcel.offer else return false
-  not @lockers[offer.locker].working_kinds().any(kind => kind.suits(parcel.need))
+  not @lockers[offer.locker].serves(parcel.need)
 }

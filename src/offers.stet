@@ -13,41 +13,43 @@ fn Depot.offer_if_crowded_out(edit self, id: ParcelId) {
   }
 }
 
-// A door has just broken, and may have been the last one there to suit some parcels at the depot.
-fn Depot.offer_to_stranded(edit self, locker: LockerId, lost: DoorKind) {
+// A door has just broken, and may have left some of the parcels at the depot unserved there.
+fn Depot.offer_to_unserved(edit self, locker: LockerId, lost: DoorKind) {
   spec agreed = lines_agree(old @parcels, old @lines, old @lockers)
   claim if agreed {
-    every _, parcel in @parcels { not is_voided(parcel, locker, lost, @lockers) }
+    every _, parcel in @parcels { not is_unserved_by_loss(parcel, locker, lost, @lockers) }
   }
 
-  working = @lockers[locker].working_kinds()
+  // This asks once for each need, since a line and a locker may both be long.
+  unserved = lost.suited_needs().filter(need => not @lockers[locker].serves(need))
   line = copy @lines[locker]
   for at, id in line {
     invariant if agreed { lines_agree(@parcels, @lines, @lockers) }
     invariant every other, parcel in @parcels {
-      if agreed and is_voided(parcel, locker, lost, @lockers) { line[at..].has(other) }
+      if agreed and is_unserved_by_loss(parcel, locker, lost, @lockers) { line[at..].has(other) }
     }
 
     parcel = @parcels[id]
-    is_stranded = parcel.whereabouts is :at_depot
-      and lost.suits(parcel.need)
-      and not working.any(kind => kind.suits(parcel.need))
-    prove if agreed and is_voided(parcel, locker, lost, @lockers) { is_stranded }
-    if is_stranded { @offer_instead_of(locker, id) }
+    is_unserved = parcel.whereabouts is :at_depot and unserved.has(parcel.need)
+    prove if agreed and is_unserved_by_loss(parcel, locker, lost, @lockers) { is_unserved }
+    if is_unserved { @offer_instead_of(locker, id) }
 
-    prove if agreed { not is_voided(@parcels[id], locker, lost, @lockers) }
+    prove if agreed {
+      not is_unserved_by_loss(@parcels[id], locker, lost, @lockers)
+    }
+
     prove every other in line[at..] { other == id or line[at + 1..].has(other) }
   }
 }
 
-// The parcel is in the line of a locker that can't take it, so any offer of that one is withdrawn.
-fn Depot.offer_instead_of(edit self, closed: LockerId, id: ParcelId) {
-  claim if has_sound_offer((old @parcels)[id]) and @parcels[id].offer?.locker == closed {
-    not has_void_offer(@parcels.get(id), @lockers)
+// The parcel is in the line of a locker that doesn't serve it, so any offer of that is withdrawn.
+fn Depot.offer_instead_of(edit self, locker: LockerId, id: ParcelId) {
+  claim if has_sound_offer((old @parcels)[id]) and @parcels[id].offer?.locker == locker {
+    not has_unserved_offer(@parcels.get(id), @lockers)
   }
 
-  if @parcels[id].destination == closed {
-    @offer_nearby(closed, [id])
+  if @parcels[id].destination == locker {
+    @offer_nearby(locker, [id])
   } else {
     @drop_offer(id, :withdrawn)
     @offer_if_crowded_out(id)

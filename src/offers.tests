@@ -139,7 +139,7 @@ test "a recalled parcel gives up its offer, and its room at both lockers" {
   expect day.tell(departs("V", "A B")) == "loading_list V 20 [A [] B [P3]]"
 }
 
-test "closing a locker asks those who are waiting for it, once its last door has broken" {
+test "those who are waiting for a locker are asked once its last door has broken" {
   var day = Story([locker("A", "S S"), locker("B", "S", 334), parcel("P1", "A")])
   _ = day.wait(1h)
   expect day.tell(:door_broken(door("A", 1))) == ""
@@ -150,7 +150,7 @@ test "closing a locker asks those who are waiting for it, once its last door has
   expect day.tell(departs("V1", "B")) == "loading_list V1 20 [B [P1]]"
 }
 
-test "it goes down the line once, and the hours without a van run on" {
+test "a break that leaves a line unserved asks each parcel once, and the hours without a van run on" {
   var day = Story([locker("A", "S"), locker("B", "S S S", 334), locker("C", "S", 667)])
   for event in [parcel("P1", "B"), parcel("P2", "B"), parcel("P3", "A")] { _ = day.tell(event) }
   expect day.tell(parcel("P4", "A")) == "offer P4 A locker_full B 334 08T08:00Z"
@@ -166,7 +166,7 @@ test "it goes down the line once, and the hours without a van run on" {
     == "delayed P1 B no_van; delayed P2 B no_van; delayed P3 A no_van; delayed P4 A no_van"
 }
 
-test "an offer of a locker that closes is withdrawn, and the next one has a fresh deadline" {
+test "an offer that a break leaves unserved is withdrawn, and the next one has a fresh deadline" {
   var day =
     Story([locker("A", "S"), locker("B", "S", 334), locker("C", "S", 667), parcel("P1", "A")])
   expect day.tell(parcel("P2", "A")) == "offer P2 A locker_full B 334 08T08:00Z"
@@ -216,7 +216,7 @@ test "nor is one that the door never suited, or one whose offer of another locke
   expect day.tell(:door_broken(door("A", 1))) == "offer P1 A doors_broken B 300 08T08:00Z"
 }
 
-test "each parcel is finished with before the next, in the order of the closed locker's line" {
+test "parcels that a break leaves unserved are dealt with one at a time, in the order of the line" {
   var day = Story([locker("A", ""), locker("B", "L L L", 300), locker("C", "S S", 600)])
   for event in [locker("D", "L", 900), parcel("BIG", "B", "L"), parcel("ASKED", "A")] {
     _ = day.tell(event)

@@ -64,27 +64,33 @@ spec fn vans_agree(parcels: Parcels, trips: Trips) -> Bool {
 }
 
 // Whether a parcel has an open offer of a locker where no working door suits it.
-spec fn has_void_offer(record: Parcel?, lockers: Lockers) -> Bool {
+spec fn has_unserved_offer(record: Parcel?, lockers: Lockers) -> Bool {
   record is some(parcel)
     and parcel.offer is some(offer)
     and not (lockers.get(offer.locker) is some(locker) and locker.can_serve(parcel.need))
 }
 
-// Whether it has a void offer of that locker, which a door of the `lost` kind could have honored.
-spec fn is_voided(parcel: Parcel, locker: LockerId, lost: DoorKind, lockers: Lockers) -> Bool {
-  parcel.offer?.locker == locker and lost.suits(parcel.need) and has_void_offer(parcel, lockers)
+// Whether it has an unserved offer of that locker, which a door of the `lost` kind could have
+// honored.
+spec fn is_unserved_by_loss(
+  parcel: Parcel,
+  locker: LockerId,
+  lost: DoorKind,
+  lockers: Lockers,
+) -> Bool {
+  parcel.offer?.locker == locker and lost.suits(parcel.need) and has_unserved_offer(parcel, lockers)
 }
 
-// Any offer that's void was void already.
-spec fn voids_no_offer(
+// Any offer that's unserved was unserved already.
+spec fn keeps_offers_served(
   before: Parcels,
   lockers_before: Lockers,
   after: Parcels,
   lockers: Lockers,
 ) -> Bool {
   every id, parcel in after {
-    if has_void_offer(parcel, lockers) {
-      has_void_offer(before.get(id), lockers_before) and before.get(id)?.offer == parcel.offer
+    if has_unserved_offer(parcel, lockers) {
+      has_unserved_offer(before.get(id), lockers_before) and before.get(id)?.offer == parcel.offer
     }
   }
 }

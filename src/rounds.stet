@@ -32,7 +32,7 @@ fn Depot.hold_round(edit self) {
   }
 
   for id in crowded_out.sorted_by(each => @parcels[each].rank) {
-    invariant promise_only_working_doors(rooms, @lockers)
+    invariant promise_only_served_needs(rooms, @lockers)
 
     for (meters, offered) in @nearby(@parcels[id].destination) {
       if rooms[offered].admit(@parcels[id].need) {
@@ -43,7 +43,7 @@ fn Depot.hold_round(edit self) {
   }
 }
 
-spec fn promise_only_working_doors(rooms: Map<LockerId, Room>, lockers: Lockers) -> Bool {
+spec fn promise_only_served_needs(rooms: Map<LockerId, Room>, lockers: Lockers) -> Bool {
   every name, room in rooms {
     lockers.get(name) is some(locker)
       and every need: Need { room.is_full_for(need) or locker.can_serve(need) }

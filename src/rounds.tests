@@ -64,7 +64,7 @@ test "it goes by arrival across all lockers, leaves out a no, and comes before a
     == "report B [small 2 0 0 0 0 medium 0 0 0 0 0 large 0 0 0 0 0] [P6 P7 P9]"
 }
 
-test "each round asks those at a closed locker until they say no, and the 30 hours run on" {
+test "each round asks those who are unserved until they say no, and the 30 hours run on" {
   var day = two_lockers("11T20:45Z", "S")
   for event in [locker("C", "S", 667), :door_broken(door("A", 1))] { _ = day.tell(event) }
   expect day.tell(parcel("P1", "A")) == "offer P1 A doors_broken B 334 12T06:45Z"

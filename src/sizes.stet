@@ -18,6 +18,14 @@ pub fn DoorKind.suits(self, need: Need) -> Bool {
   Int(need.size) <= Int(@size) and (@height is :low or not need.wants_low)
 }
 
+pub fn DoorKind.suited_needs(self) -> List<Need> {
+  claim every need: Need { result.has(need) == @suits(need) }
+
+  SizeClass.all
+    .flat_map(size => [Need { size }, Need { size, wants_low: true }])
+    .filter(need => @suits(need))
+}
+
 test "a door suits a parcel of its own size or smaller" {
   door = DoorKind { size: :medium, height: each(Height.all) }
   expect SizeClass.all.filter(size => door.suits(Need { size })) == [:small, :medium]
