@@ -53,7 +53,7 @@ fn Depot.explain_hold_ups(edit self, locker: LockerId, outlook: Outlook, cargo: 
 // Reports each parcel that still has a door kept for it there, from a trip that has ended.
 fn Depot.remind_of_unconfirmed(edit self, locker: LockerId) {
   claim if lines_agree(old @parcels, old @lines, old @lockers) {
-    reminds_of_all(@new_notices, old @new_notices.size, locker, @parcels, @trips)
+    reminds_of_unconfirmed(@new_notices, old @new_notices.size, locker, @parcels, @trips)
   }
 
   line = copy @lines[locker]

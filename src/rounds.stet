@@ -42,10 +42,3 @@ fn Depot.hold_round(edit self) {
     }
   }
 }
-
-spec fn promise_only_served_needs(rooms: Map<LockerId, Room>, lockers: Lockers) -> Bool {
-  every name, room in rooms {
-    lockers.get(name) is some(locker)
-      and every need: Need { room.is_full_for(need) or locker.can_serve(need) }
-  }
-}

@@ -68,14 +68,24 @@ spec fn names_true_door(news: News, parcels: Parcels, lockers: Lockers) -> Bool 
   }
 }
 
-// The parcel's door in that locker, unless it has none or that's broken.
-spec fn working_door(lockers: Lockers, locker: LockerId, id: ParcelId) -> Door? {
-  door = try lockers.get(locker)?.door_holding(id)
-  if door.is_broken { none } else { some(door) }
+// Whether both kinds of reminder have been made for that locker.
+spec fn Depot.has_reminded(self, skipped: Int, locker: LockerId) -> Bool {
+  opaque
+  reminds_of_unconfirmed(@new_notices, skipped, locker, @parcels, @trips)
+    and reminds_of_shut_in(@new_notices, skipped, locker, @parcels, @lockers)
+}
+
+// No reminder has been lost since then, and no other has come to be owed.
+spec fn Depot.keeps_reminders(self, before: Depot) -> Bool {
+  every skipped: Int {
+    every locker: LockerId {
+      if before.has_reminded(skipped, locker) { @has_reminded(skipped, locker) }
+    }
+  }
 }
 
 // Each parcel that has a door kept for it in that locker, from a trip that has ended, is reported.
-spec fn reminds_of_all(
+spec fn reminds_of_unconfirmed(
   told: [Notice],
   skipped: Int,
   locker: LockerId,
@@ -87,12 +97,6 @@ spec fn reminds_of_all(
       reminds_of(told, skipped, id, locker, :deposit_unconfirmed)
     }
   }
-}
-
-spec fn is_unconfirmed(parcel: Parcel, id: ParcelId, locker: LockerId, trips: Trips) -> Bool {
-  parcel.destination == locker
-    and parcel.whereabouts is :at_door(van)
-    and not (trips.get(van) is some(cargo) and cargo.has(id))
 }
 
 // Each parcel that has been deposited in that locker, behind a door that's broken, is reported.
@@ -108,27 +112,6 @@ spec fn reminds_of_shut_in(
       reminds_of(told, skipped, id, locker, :own_door_broken)
     }
   }
-}
-
-// Whether both kinds of reminder have been made for that locker.
-spec fn Depot.has_reminded(self, skipped: Int, locker: LockerId) -> Bool {
-  opaque
-  reminds_of_all(@new_notices, skipped, locker, @parcels, @trips)
-    and reminds_of_shut_in(@new_notices, skipped, locker, @parcels, @lockers)
-}
-
-// No reminder has been lost since then, and no other has come to be owed.
-spec fn Depot.keeps_reminders(self, before: Depot) -> Bool {
-  every skipped: Int {
-    every locker: LockerId {
-      if before.has_reminded(skipped, locker) { @has_reminded(skipped, locker) }
-    }
-  }
-}
-
-spec fn is_shut_in(parcel: Parcel, id: ParcelId, lockers: Lockers) -> Bool {
-  parcel.whereabouts is :in_locker
-    and lockers.get(parcel.destination)?.door_holding(id)?.is_broken == true
 }
 
 spec fn reminds_of(

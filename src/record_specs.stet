@@ -1,4 +1,5 @@
-// What it means for the depot's records to agree with each other. These are only for claims.
+// What it means for the depot's records to agree with each other, and what they say of a parcel.
+// These are only for claims.
 part of depot
 
 type Lockers = Map<LockerId, Locker>
@@ -95,8 +96,35 @@ spec fn keeps_offers_served(
   }
 }
 
+// None of these rooms has space for a need that its locker doesn't serve.
+spec fn promise_only_served_needs(rooms: Map<LockerId, Room>, lockers: Lockers) -> Bool {
+  every name, room in rooms {
+    lockers.get(name) is some(locker)
+      and every need: Need { room.is_full_for(need) or locker.can_serve(need) }
+  }
+}
+
 spec fn is_at(record: Parcel?, whereabouts: Whereabouts, bound_for: LockerId) -> Bool {
   record is some(parcel) and parcel.whereabouts == whereabouts and parcel.destination == bound_for
+}
+
+// The parcel's door in that locker, unless it has none or that's broken.
+spec fn working_door(lockers: Lockers, locker: LockerId, id: ParcelId) -> Door? {
+  door = try lockers.get(locker)?.door_holding(id)
+  if door.is_broken { none } else { some(door) }
+}
+
+// Whether it has a door kept for it in that locker, from a trip that has ended.
+spec fn is_unconfirmed(parcel: Parcel, id: ParcelId, locker: LockerId, trips: Trips) -> Bool {
+  parcel.destination == locker
+    and parcel.whereabouts is :at_door(van)
+    and not (trips.get(van) is some(cargo) and cargo.has(id))
+}
+
+// Whether it has been deposited, and its door is broken.
+spec fn is_shut_in(parcel: Parcel, id: ParcelId, lockers: Lockers) -> Bool {
+  parcel.whereabouts is :in_locker
+    and lockers.get(parcel.destination)?.door_holding(id)?.is_broken == true
 }
 
 spec fn are_bound_for(parcels: Parcels, ids: [ParcelId], locker: LockerId) -> Bool {
