@@ -40,14 +40,19 @@ fn Depot.explain_hold_ups(edit self, locker: LockerId, outlook: Outlook, cargo: 
     every skipped in 0..=old @new_notices.size { @has_reminded(skipped, locker) }
   }
 
-  @remind_of_unconfirmed(locker)
-  @remind_of_shut_in(locker)
-  prove @keeps_reminders(old self)
-  prove if lines_agree(old @parcels, old @lines, old @lockers) {
+  @remind(locker)
+  @leave_behind(locker, outlook, cargo)
+}
+
+// Reports the parcels that are stuck at that locker.
+fn Depot.remind(edit self, locker: LockerId) {
+  claim @keeps_reminders(old self)
+  claim if lines_agree(old @parcels, old @lines, old @lockers) {
     every skipped in 0..=old @new_notices.size { @has_reminded(skipped, locker) }
   }
 
-  @leave_behind(locker, outlook, cargo)
+  @remind_of_unconfirmed(locker)
+  @remind_of_shut_in(locker)
 }
 
 // Reports each parcel that still has a door kept for it there, from a trip that has ended.

@@ -129,10 +129,36 @@ pub fn Depot.new() -> Depot {
   Depot {}
 }
 
-// The event happens at the time that was last passed to `advance`.
+// The event happens at the time that was last passed to `advance`. These claims, with those on
+// Depot and on `tell`, are the planner's promises. The claims in the parts are steps toward them.
 pub fn Depot.handle(edit self, event: Event) {
   // A refused event changes nothing.
   claim if fails { identical(self, old self) }
+
+  // --- What comes and goes ---
+
+  // A new locker is recorded with the doors that it was said to have.
+  claim if succeeds and event is :locker_added(new) {
+    @lockers.get(new.locker) is some(locker) and are_as_described(locker.doors, new.doors)
+  }
+
+  // A new parcel for a known locker is always taken in.
+  claim if event is :parcel_arrived(label) {
+    succeeds == ((old @lockers).has(label.locker) and not (old @parcels).has(label.parcel))
+      and (fails or @parcels.has(label.parcel))
+  }
+
+  // No parcel is forgotten until an event says that it has gone, and then it is.
+  claim every id, _ in old @parcels {
+    @parcels.has(id) == (fails or not (old self).lets_go(id, event))
+  }
+
+  // A deposited parcel that's behind a broken door can always be taken out.
+  claim if event is :taken_out(removal) and (old @parcels).get(removal.parcel) is some(parcel) {
+    succeeds or not is_shut_in(parcel, removal.parcel, old @lockers)
+  }
+
+  // --- Consent and offers ---
 
   // Nobody's parcel is redirected without their consent, whatever the event.
   claim every id, parcel in @parcels {
@@ -148,11 +174,19 @@ pub fn Depot.handle(edit self, event: Event) {
         and is_as_asked(parcel, (old @parcels).get(id)))
   }
 
-  // A request for a low door is taken unless it's too late, and then it's recorded.
+  // No offer stays open once its locker has no working door that suits its parcel.
+  claim if (old self).records_agree() {
+    keeps_offers_served(old @parcels, old @lockers, @parcels, @lockers)
+  }
+
+  // --- Asking for a low door later ---
+
+  // A request for a low door is taken just when it isn't too late.
   claim if event is :low_door_asked(about) and (old self).records_agree() {
     succeeds == (old self).is_in_time_for_low_door(about.parcel)
   }
 
+  // One that's taken is recorded.
   claim if succeeds and event is :low_door_asked(about) {
     @parcels.get(about.parcel) is some(parcel)
       and is_as_asked(parcel, (old @parcels).get(about.parcel))
@@ -171,49 +205,17 @@ pub fn Depot.handle(edit self, event: Event) {
     identical(self, old self)
   }
 
-  // No parcel is forgotten until an event says that it has gone, and then it is.
-  claim every id, _ in old @parcels {
-    @parcels.has(id) == (fails or not (old self).lets_go(id, event))
-  }
-
-  // A new parcel for a known locker is always taken in.
-  claim if event is :parcel_arrived(label) {
-    succeeds == ((old @lockers).has(label.locker) and not (old @parcels).has(label.parcel))
-      and (fails or @parcels.has(label.parcel))
-  }
-
-  // A new locker is recorded with the doors that it was said to have.
-  claim if succeeds and event is :locker_added(new) {
-    @lockers.get(new.locker) is some(locker) and are_as_described(locker.doors, new.doors)
-  }
-
-  // No offer stays open once its locker has no working door that suits its parcel.
-  claim if (old self).records_agree() {
-    keeps_offers_served(old @parcels, old @lockers, @parcels, @lockers)
-  }
-
-  // A van that leaves reminds the depot of each door at its stops that was left unconfirmed.
-  claim if succeeds and (old self).records_agree() and event is :van_departing(route) {
-    every stop in route.stops {
-      reminds_of_unconfirmed(@new_notices, old @new_notices.size, stop.locker, @parcels, @trips)
-    }
-  }
-
-  // It also reminds the depot of each parcel there that's behind a broken door.
-  claim if succeeds and (old self).records_agree() and event is :van_departing(route) {
-    every stop in route.stops {
-      reminds_of_shut_in(@new_notices, old @new_notices.size, stop.locker, @parcels, @lockers)
-    }
-  }
-
-  // Such a parcel can always be taken out.
-  claim if event is :taken_out(removal) and (old @parcels).get(removal.parcel) is some(parcel) {
-    succeeds or not is_shut_in(parcel, removal.parcel, old @lockers)
-  }
+  // --- What people are told ---
 
   // The stops and doors that people are sent to are the ones in the records.
   claim if (old self).records_agree() {
     @lists_true_stops(old @new_notices.size) and @names_true_doors(old @new_notices.size)
+  }
+
+  // A van that leaves reminds the depot of each door at its stops that was left unconfirmed, and of
+  // each parcel there that's behind a broken door.
+  claim if succeeds and (old self).records_agree() and event is :van_departing(route) {
+    every stop in route.stops { @has_reminded(old @new_notices.size, stop.locker) }
   }
 
   match event {
