@@ -80,6 +80,8 @@ fn Depot.remind_of_shut_in(edit self, locker: LockerId) {
   claim reminds_of_shut_in(@new_notices, old @new_notices.size, locker, @parcels, @lockers)
 
   broken = @lockers[locker].doors.filter(door => door.is_broken)
+
+  // The loop goes by doors and the claim by parcels, so show that it misses none of them.
   prove every id, parcel in @parcels {
     if parcel.destination == locker and is_shut_in(parcel, id, @lockers) {
       any door in broken { door.holds(id) }

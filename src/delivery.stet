@@ -28,6 +28,7 @@ fn Depot.repeat_doors(edit self, van: VanId, locker: LockerId) {
     if door.is_broken {
       @delay(parcel.id, :own_door_broken)
     } else {
+      // The door was given for this parcel's present need, so the notice names one that suits it.
       prove if (old self).records_agree() { @lockers[locker].need_of(parcel.id) == parcel.need }
       prove if (old self).records_agree() { door.kind.suits(parcel.need) }
       @tell(:door_assigned(AtDoor { van, parcel: parcel.id, locker, door: door.number }))
@@ -60,11 +61,15 @@ fn Depot.give_doors(
   claim if (old self).records_agree() { @keeps_doors_true(old self) }
 
   aboard = @cargo_for(van, locker, :on_van(van))
+
+  // None of them has a door yet, which `assign` relies on to give none a second.
   prove if (old self).records_agree() {
     every parcel in aboard { @lockers.get(locker)?.need_of(parcel.id) is none }
   }
 
   placements = @lockers[locker].assign(aboard, @needs_after(van, locker), ordered_out)
+
+  // Each door that was given is now in the records, so the notices below will be true.
   prove if (old self).records_agree() {
     every at, parcel in aboard {
       if placements[at] is :door(number) {
@@ -77,6 +82,7 @@ fn Depot.give_doors(
 
   var outcomes = List<(ParcelId, Placement)>()
   for at, parcel in aboard {
+    // Just the parcels that were given doors move to them, so the records agree again at the end.
     invariant if lines_agree(old @parcels, old @lines, old @lockers) {
       only_moved(
         old @parcels,
@@ -184,6 +190,8 @@ fn Depot.take_out(edit self, van: VanId, id: ParcelId) {
 
   @lockers[locker].vacate(id, @now)
   @forget(id)
+
+  // The parcel has left both its door and the records, so they agree again, as `give_doors` needs.
   prove if (old self).records_agree() { @records_agree() }
 
   // The report may come late, and a door that's given to a van that has left would stay taken.

@@ -49,6 +49,7 @@ pub type Depot {
   last_round: Moment = Moment.epoch(),
   take_outs: Map<VanId, Set<Int>> = Map(),  // See visits.stet.
 }
+  // --- What may change a parcel ---
   // Only an arrival, an answer or a request for a low door says where a parcel goes, or what it
   // needs.
   claim every method except [handle, add_parcel, take_answer, ask_for_low_door] {
@@ -75,6 +76,7 @@ pub type Depot {
   ] {
     every id, parcel in @parcels { (old @parcels).get(id)?.whereabouts == parcel.whereabouts }
   }
+  // --- The records ---
   // The records agree in a new depot, and go on agreeing. Each exception does half of a change.
   claim every method except [leave_line, forget, send_to_door] {
     if lines_agree(old @parcels, old @lines, old @lockers) {
@@ -94,6 +96,7 @@ pub type Depot {
   claim every method except [handle, set_broken] {
     keeps_offers_served(old @parcels, old @lockers, @parcels, @lockers)
   }
+  // --- The notices ---
   // A notice is kept as it is until it's taken.
   claim every method except [take_notices] { (old @new_notices).is_prefix_of(@new_notices) }
   // Only these make a loading list, or send someone to a door.
@@ -129,8 +132,8 @@ pub fn Depot.new() -> Depot {
   Depot {}
 }
 
-// The event happens at the time that was last passed to `advance`. These claims, with those on
-// Depot and on `tell`, are the planner's promises. The claims in the parts are steps toward them.
+// The event happens at the time that was last passed to `advance`. The planner's promises are these
+// claims, and those on Depot and in `tell`. Most claims in the parts are only steps toward them.
 pub fn Depot.handle(edit self, event: Event) {
   // A refused event changes nothing.
   claim if fails { identical(self, old self) }

@@ -68,7 +68,7 @@ fn Depot.start_trip(
           or parcels.has(other)
       }
 
-      // This keeps the search short.
+      // It's bound for this stop, so it's listed under its own locker. This keeps the search short.
       prove is_at((old @parcels).get(id), :at_depot, stop.locker)
         and @parcels.get(id)?.destination == stop.locker
       @parcels[id].whereabouts = :on_van(route.van)

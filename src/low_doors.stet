@@ -27,11 +27,15 @@ fn Depot.ask_for_low_door(edit self, id: ParcelId) {
   }
 
   @parcels[id].want_low_door()
+
+  // If it has a door, that was given the new need too, so the records agree again.
   spec agreed = lines_agree(old @parcels, old @lines, old @lockers)
   prove if agreed { lines_agree(@parcels, @lines, @lockers) }
   prove if agreed and doors_agree(old @parcels, old @lockers) { doors_agree(@parcels, @lockers) }
 
   if @is_offer_unserved(id) { @drop_offer(id, :withdrawn) }
+
+  // Only this parcel's offer could have become unserved, and that has just been dealt with.
   prove keeps_offers_served(old @parcels, old @lockers, @parcels, @lockers)
   @offer_if_crowded_out(id)
 }

@@ -31,14 +31,15 @@ fn Depot.offer_to_unserved(edit self, locker: LockerId, lost: DoorKind) {
 
     parcel = @parcels[id]
     is_unserved = parcel.whereabouts is :at_depot and unserved.has(parcel.need)
+
+    // That test catches every offer that the claim is about.
     prove if agreed and is_unserved_by_loss(parcel, locker, lost, @lockers) { is_unserved }
     if is_unserved { @offer_instead_of(locker, id) }
 
+    // So this parcel is done with, and any that's left is further down the line.
     prove if agreed {
       not is_unserved_by_loss(@parcels[id], locker, lost, @lockers)
     }
-
-    prove every other in line[at..] { other == id or line[at + 1..].has(other) }
   }
 }
 

@@ -11,8 +11,6 @@ fn Depot.begin_visit(edit self, van: VanId, locker: LockerId) -> Set<ParcelId> {
 
   var ordered_out = Set<ParcelId>()
   for door in @lockers[locker].doors.filter(each => each.awaits_take_out()) {
-    invariant has_no_list(@new_notices, old @new_notices.size)
-
     inside = door.occupant else panic("a door that awaits a take-out has a parcel")
 
     // No other door has this parcel, so the notice names the right one.
