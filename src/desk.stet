@@ -1,4 +1,4 @@
-// All that the worker saves: the depot, the notices still to be printed, and the recent messages.
+// All that the worker saves: the depot, the notices still to be written, and the recent messages.
 import bytes { Bytes }
 import format
 import json { Json }
@@ -21,10 +21,11 @@ pub Reply is Json { tag = :member("result") }
 pub type Command =
   | receive(Message, Moment)
   | set_policy(Policy)  // Older builds saved this as they started.
-  | mark_printed(up_to: Int)
+  | mark_written(up_to: Int)
   | start(Policy, Moment)
 
-pub Command is Bytes
+// This is saved under the name that it had before there was a log.
+pub Command is Bytes { mark_written as "mark_printed" }
 
 // At least this many of the latest messages with ids are recognized if they come again.
 const remembered_messages = 100_000
@@ -45,11 +46,13 @@ fn Receipts.add(edit self, key: Fingerprint, receipt: Receipt, capacity: Int) {
 
 pub type Desk {
   pub readonly depot: Depot,
-  pub readonly unprinted: List<Notice> = [],
+  // The notices that aren't yet known to be synced to the log, or printed if there's no log.
+  pub readonly unwritten: List<Notice> = [],
   receipts: Receipts = Receipts {},
 }
 
-pub Desk is Bytes
+// This is saved under the name that it had before there was a log.
+pub Desk is Bytes { unwritten as "unprinted" }
 
 pub fn Desk.new() -> Desk { Desk { depot: Depot.new() } }
 
@@ -57,10 +60,10 @@ pub fn Desk.execute(edit self, command: Command) -> Reply {
   match command {
     :receive(message, now) => return @receive(message, now)
     :set_policy(policy) => @depot.policy = policy
-    :mark_printed(up_to) => @unprinted.retain(notice => notice.number > up_to)
+    :mark_written(up_to) => @unwritten.retain(notice => notice.number > up_to)
     :start(policy, now) => {
       @depot.resume(policy, now)
-      @unprinted.append(@depot.take_notices())
+      @unwritten.append(@depot.take_notices())
     }
   }
 
@@ -73,9 +76,9 @@ fn Desk.receive(edit self, message: Message, now: Moment) -> Reply {
     return if receipt is :refused(refusal) { refused(refusal) } else { :repeated }
   }
 
-  // What merely fell due is printed, but isn't this sender's business.
+  // What merely fell due is written out, but isn't this sender's business.
   @depot.advance(now)
-  @unprinted.append(@depot.take_notices())
+  @unwritten.append(@depot.take_notices())
 
   @depot.handle(message.event.value) catch refusal {
     @remember(key, :refused(refusal))
@@ -84,7 +87,7 @@ fn Desk.receive(edit self, message: Message, now: Moment) -> Reply {
 
   @remember(key, :accepted)
   notices = @depot.take_notices()
-  @unprinted.extend(notices)
+  @unwritten.extend(notices)
   :accepted(Accepted { notices })
 }
 

@@ -11,7 +11,7 @@ test "a message that comes again with its id isn't acted on again" {
   expect desk.send(returns("V"), "1") == refused(:van_not_out)
   expect desk.send(returns("V"), "3") is :accepted(_)
   expect desk.send(departs("V", ""), "2") is :repeated
-  expect desk.unprinted.size == 1
+  expect desk.unwritten.size == 1
 }
 
 test "a different event isn't taken for a repeat, and nor is one without an id" {
@@ -36,14 +36,14 @@ test "the latest receipts are always kept, and old ones are dropped" {
   expect receipts.find([3; 32]) is none
 }
 
-test "a reply has only its event's notices, and all are kept until they're printed" {
+test "a reply has only its event's notices, and all are kept until they're written" {
   var desk = Desk.new()
   for event in [locker("A", "S"), parcel("P1", "A")] { _ = desk.send(event) }
   reply = desk.send(departs("V", "A"), later: 31h)
   expect reply is :accepted(accepted) and accepted.notices.map(notice => notice.number) == [2]
-  expect desk.unprinted.map(notice => notice.number) == [1, 2]
-  _ = desk.execute(:mark_printed(1))
-  expect desk.unprinted.map(notice => notice.number) == [2]
+  expect desk.unwritten.map(notice => notice.number) == [1, 2]
+  _ = desk.execute(:mark_written(1))
+  expect desk.unwritten.map(notice => notice.number) == [2]
 }
 
 test "a desk that's saved and loaded after each event acts like one that isn't" {
@@ -62,6 +62,6 @@ test "a desk that's saved and loaded after each event acts like one that isn't" 
   for step, event in day {
     expect restarted.send(event, "{step}", 25h * step) == steady.send(event, "{step}", 25h * step)
     restarted = bytes.try_decode<Desk>(bytes.encode(restarted)) else panic("it can't be read back")
-    expect restarted.unprinted == steady.unprinted and restarted.send(event, "{step}") is :repeated
+    expect restarted.unwritten == steady.unwritten and restarted.send(event, "{step}") is :repeated
   }
 }

@@ -1,5 +1,6 @@
-// The long-running command. At the same time it serves each sender, keeps the deadlines and prints
-// the notices. They all go through one engine, which saves each change before it's reported.
+// The long-running command. At the same time it serves each sender, keeps the deadlines and writes
+// the notices to a log or to standard output. They all go through one engine, which saves each
+// change before it's reported.
 import error
 import format
 import io
@@ -19,8 +20,12 @@ const max_message_bytes = 1 << 20
 
 const notices_per_write = 1000
 
-type Query = unprinted | is_due(Moment)
-type Finding = unprinted(List<Notice>) | is_due(Bool)
+type Query = unwritten | is_due(Moment)
+type Finding = unwritten(List<Notice>) | is_due(Bool)
+
+// Where the notices are written. A worker that was interrupted may have left part of a line on
+// standard output, which can't be read back to find out.
+type Outlet = log(Path) | stdout(may_be_mid_line: Bool)
 
 // A refused event is a Reply, so the engine itself never refuses a command.
 data NoRefusal {}
@@ -29,7 +34,7 @@ shared port Engine = state_machine.Machine<Desk, Command, Query, Reply, NoRefusa
 
 pub fn socket_in(folder: Path) -> Path { "{folder}/socket" }
 
-// Works until SIGTERM or Ctrl-C, or fails if it can't go on saving or printing. The notices go
+// Works until SIGTERM or Ctrl-C, or fails if it can't go on saving or writing. The notices go
 // to `log`, or to standard output if there's none.
 pub fn run(folder: Path, log: Path?, policy: Policy) {
   // Whoever can reach the socket can answer for any recipient.
@@ -52,7 +57,7 @@ pub fn run(folder: Path, log: Path?, policy: Policy) {
 
 fn look_up(state: Desk, query: Query) -> Finding {
   match query {
-    :unprinted => :unprinted(copy state.unprinted.first_items(notices_per_write))
+    :unwritten => :unwritten(copy state.unwritten.first_items(notices_per_write))
     :is_due(now) => :is_due(state.depot.has_work_by(now))
   }
 }
@@ -79,18 +84,15 @@ fn serve(folder: Path, log: Path?, policy: Policy) {
   // From here on, a log line that isn't read in time is dropped, so that it can't hold up senders.
   _serving = serving.begin()
   listener = net.listen_at(socket_in(folder))
-  if log is some(file) {
-    open_log(file) catch e { fail error.other("can't open the log: {e}") }
-  }
 
-  // This is asked beforehand, since starting can add notices that no worker has begun to write.
-  was_interrupted = not next_batch().is_empty()
+  // This comes first, since starting can add notices that no worker has begun to write.
+  outlet = open_outlet(log)
   _ = execute(:start(policy, Clock.now()))
 
   _ = tasks.all(
     () => tasks.workers(() => listener.next_client(), serve_sender),
     () => keep_deadlines(),
-    () => print_notices(log, was_interrupted),
+    () => write_notices(outlet),
   )
 }
 
@@ -122,28 +124,25 @@ fn keep_deadlines() {
 }
 
 // A notice is marked only once it has been written, so a crash can repeat one but can't lose it.
-fn print_notices(log: Path?, was_interrupted: Bool) {
+fn write_notices(take outlet: Outlet) {
   // With a log, a notice is only marked once the batch that it came in has been added and synced.
   claim before execute(command) {
-    if log is not none and command is :mark_printed(up_to) {
+    if old outlet is :log(_) and command is :mark_written(up_to) {
       last next_batch returned batch
         and batch.last()?.number == up_to
         and io.append_lines(lines: notices.as_lines(batch).bytes) returned _
     }
   }
 
-  if log is none and was_interrupted {
-    // The last worker may have left part of a line, which would spoil the first notice after it.
-    print("\n")
-  }
-
   while not tasks.is_canceled() {
+    // Writing doesn't change which output it is.
+    invariant if old outlet is :log(_) { outlet is :log(_) }
+
     state_machine.on_change().watch(changes => {
       batch = next_batch()
       if batch.last() is some(last) {
-        lines = notices.as_lines(batch)
-        if log is some(file) { add_to_log(file, lines) } else { print(lines) }
-        _ = as_cleanup(() => execute(:mark_printed(last.number)))
+        outlet.write(notices.as_lines(batch))
+        _ = as_cleanup(() => execute(:mark_written(last.number)))
       } else {
         _ = changes.wait()
       }
@@ -152,8 +151,16 @@ fn print_notices(log: Path?, was_interrupted: Bool) {
 }
 
 fn next_batch() -> List<Notice> {
-  :unprinted(batch) = state_machine.look_up(Engine, :unprinted) else panic("that was the query")
+  :unwritten(batch) = state_machine.look_up(Engine, :unwritten) else panic("that was the query")
   batch
+}
+
+fn open_outlet(log: Path?) -> Outlet {
+  claim if succeeds and log is not none { result is :log(_) }
+
+  file = log else return :stdout(may_be_mid_line: not next_batch().is_empty())
+  open_log(file) catch e { fail error.other("can't open the log: {e}") }
+  :log(file)
 }
 
 // Creates the log if it's missing. This refuses a device such as /dev/null, which `append_lines`
@@ -170,9 +177,18 @@ fn open_log(file: Path) {
   turn.sync()
 }
 
-// The lines begin after any that was cut short, and are safe on disk when this returns.
-fn add_to_log(file: Path, lines: Str) {
-  io.append_lines(file, lines) catch e { fail error.other("can't log notices: {e}") }
+// The lines begin after any that was cut short. In a log, they're safe on disk when this returns.
+fn Outlet.write(edit self, lines: Str) {
+  match self {
+    :log(file) => io.append_lines(file, lines) catch e {
+      fail error.other("can't log notices: {e}")
+    }
+    :stdout(may_be_mid_line) => {
+      if may_be_mid_line { print("\n") }
+      print(lines)
+      self = :stdout(may_be_mid_line: false)
+    }
+  }
 }
 
 fn print(lines: Str) {

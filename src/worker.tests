@@ -131,7 +131,8 @@ test "couriers who arrive together, as a door breaks, never share a door" {
     vans = ["U", "V", "W"]
     for van in vans { _ = send([parcel("P{van}", "A"), departs(van, "A")]) }
 
-    // Otherwise the simulator may hold up the printing task for longer than this test waits.
+    // Otherwise the simulator may hold up the task that writes notices for longer than this test
+    // waits.
     sim.set_max_delay(100ms)
     racing = vans.map(van => arrives(van, "A")) + [Event.door_broken(story.door("A", 4))]
     simulate(only: [], () => {
