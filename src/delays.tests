@@ -60,7 +60,7 @@ test "nor is one whose courier leaves an expired parcel in the way" {
   var day = Story([locker("A", "S"), parcel("P1", "A"), departs("V", "A"), arrives("V", "A")])
   _ = day.tell(:deposited(about("P1")))
   _ = day.wait(48h)
-  for event in [parcel("P2", "A"), departs("W", "A"), arrives("W", "A")] { _ = day.tell(event) }
+  day.play([parcel("P2", "A"), departs("W", "A"), arrives("W", "A")])
   expect day.wait(48h) == "delayed P2 A door_not_emptied"
 }
 
@@ -68,7 +68,7 @@ test "a parcel that was reported as delayed still gets its door after a late tak
   var day = Story([locker("A", "S")])
   day.deliver("X", "A")
   expect day.wait(48h) == "expired X A"
-  for event in [parcel("P", "A"), departs("V", "A")] { _ = day.tell(event) }
+  day.play([parcel("P", "A"), departs("V", "A")])
   expect day.tell(arrives("V", "A")) == "take_out V X A 1; door_pending V P A 1"
   expect day.wait_until("10T08:15Z") == ["10T08:00Z delayed P A door_not_emptied"]
   expect day.tell(takes_out("V", "X")) == "door_assigned V P A 1"
@@ -78,7 +78,7 @@ test "a courier who asks late gets the only door, which the expired parcel's rec
   var day = Story([locker("A", "S")])
   day.deliver("X", "A")
   expect day.wait(48h) == "expired X A"
-  for event in [parcel("P", "A"), departs("V", "A"), arrives("V", "A")] { _ = day.tell(event) }
+  day.play([parcel("P", "A"), departs("V", "A"), arrives("V", "A")])
   expect day.wait(1m) == "" and day.tell(:picked_up(about("X"))) == ""
   expect day.wait_until("10T08:15Z") == ["10T08:00Z delayed P A door_not_asked_for"]
   expect day.tell(arrives("V", "A")) == "door_assigned V P A 1"
@@ -89,10 +89,7 @@ fn pending() -> Story {
   var day = Story([locker("A", "S S")])
   day.deliver("OLD", "A")
   _ = day.wait(48h)
-  for event in [parcel("P1", "A"), departs("V", "A"), parcel("P2", "A"), departs("W", "A")] {
-    _ = day.tell(event)
-  }
-
+  day.play([parcel("P1", "A"), departs("V", "A"), parcel("P2", "A"), departs("W", "A")])
   _ = day.tell(:door_broken(door("A", 2)))
   expect day.tell(arrives("V", "A")) == "take_out V OLD A 1; door_pending V P1 A 1"
   day
@@ -100,7 +97,7 @@ fn pending() -> Story {
 
 test "an expired parcel isn't blamed once its recipient has picked it up" {
   var day = pending()
-  for event in [returns("W"), :picked_up(about("OLD"))] { _ = day.tell(event) }
+  day.play([returns("W"), :picked_up(about("OLD"))])
   expect day.wait(1h) == "delayed P1 A door_not_asked_for"
   expect day.tell(arrives("V", "A")) == "door_assigned V P1 A 1"
 }
@@ -115,7 +112,7 @@ test "or once another courier has taken it out and filled its door" {
 
 test "or once its door has broken" {
   var day = pending()
-  for event in [returns("W"), :door_broken(door("A", 1))] { _ = day.tell(event) }
+  day.play([returns("W"), :door_broken(door("A", 1))])
   expect day.wait(1h) == "delayed P1 A doors_broken"
 }
 
@@ -188,15 +185,9 @@ test "but not while its trip lasts, or if the van goes elsewhere, or once the do
 
 test "reminders go stop by stop, in the order of the line, before that stop's other delays" {
   var day = Story([locker("A", "S M S"), locker("B", "S")])
-  for event in [parcel("Z", "A", "M"), parcel("Y", "A"), parcel("X", "B"), departs("V", "A B")] {
-    _ = day.tell(event)
-  }
-
-  for event in [arrives("V", "A"), arrives("V", "B"), returns("V"), :door_broken(door("A", 1))] {
-    _ = day.tell(event)
-  }
-
-  for event in [parcel("P1", "A"), parcel("P2", "B")] { _ = day.tell(event) }
+  day.play([parcel("Z", "A", "M"), parcel("Y", "A"), parcel("X", "B"), departs("V", "A B")])
+  day.play([arrives("V", "A"), arrives("V", "B"), returns("V"), :door_broken(door("A", 1))])
+  day.play([parcel("P1", "A"), parcel("P2", "B")])
   expect day.tell(departs("W", "B A", liters: 0))
     == "loading_list W 0 [B [] A []]; delayed X B deposit_unconfirmed; delayed P2 B locker_full; "
       + "delayed Z A deposit_unconfirmed; delayed Y A deposit_unconfirmed; delayed P1 A van_full"
@@ -204,13 +195,10 @@ test "reminders go stop by stop, in the order of the line, before that stop's ot
 
 test "each van reminds the depot of parcels behind broken doors, by door, after unconfirmed ones" {
   var day = Story([locker("A", "S M L"), parcel("X", "A", "M"), departs("V", "A")])
-  for event in [arrives("V", "A"), :deposited(about("X")), returns("V")] { _ = day.tell(event) }
+  day.play([arrives("V", "A"), :deposited(about("X")), returns("V")])
   expect day.wait(48h) == "expired X A"
-  for event in [parcel("Y", "A"), parcel("Z", "A", "L"), departs("V", "A"), arrives("V", "A")] {
-    _ = day.tell(event)
-  }
-
-  for event in [Event.deposited(about("Y")), returns("V")] { _ = day.tell(event) }
+  day.play([parcel("Y", "A"), parcel("Z", "A", "L"), departs("V", "A"), arrives("V", "A")])
+  day.play([:deposited(about("Y")), returns("V")])
   for number in [2, 1, 3] { _ = day.tell(:door_broken(door("A", number))) }
   _ = day.tell(parcel("P", "A"))
   expect day.tell(departs("V", "A"))

@@ -79,10 +79,7 @@ test "if the only low door breaks on the way, a high one isn't used instead" {
 
 test "a pickup frees the door, even if the deposit was never confirmed" {
   var day = each(at_the_door(), in_the_locker())
-  for event in [Event.picked_up(about("P1")), parcel("P2", "A"), departs("W", "A")] {
-    _ = day.tell(event)
-  }
-
+  day.play([:picked_up(about("P1")), parcel("P2", "A"), departs("W", "A")])
   expect day.tell(arrives("W", "A")) == "door_assigned W P2 A 1"
 }
 
@@ -101,10 +98,7 @@ test "a courier isn't kept waiting while a door just like that one is free for a
   var day = Story([locker("A", "S_ S_")])
   day.deliver("O1 O2", "A")
   _ = day.wait(48h)
-  for event in [parcel("P1", "A"), departs("V", "A"), parcel("LOW", "A", "S_")] {
-    _ = day.tell(event)
-  }
-
+  day.play([parcel("P1", "A"), departs("V", "A"), parcel("LOW", "A", "S_")])
   expect day.tell(arrives("V", "A")).ends_with("door_pending V P1 A 1")
   expect day.tell(takes_out("V", "O1")) == "door_assigned V P1 A 1"
 }
@@ -112,11 +106,8 @@ test "a courier isn't kept waiting while a door just like that one is free for a
 test "a take-out that's reported late gives no door to a van that isn't there" {
   var day = in_the_locker()
   _ = day.wait(48h)
-  for event in [locker("B", "S"), departs("V", "A"), arrives("V", "A"), returns("V")] {
-    _ = day.tell(event)
-  }
-
-  for event in [parcel("P2", "A"), departs("V", "A B")] { _ = day.tell(event) }
+  day.play([locker("B", "S"), departs("V", "A"), arrives("V", "A"), returns("V")])
+  day.play([parcel("P2", "A"), departs("V", "A B")])
   has_driven_on = each(false, true)
   if has_driven_on {
     for stop in ["A", "B"] { _ = day.tell(arrives("V", stop)) }
@@ -130,10 +121,7 @@ test "a take-out that's reported late gives no door to a van that isn't there" {
 test "no courier is sent to an expired parcel's door until it's repaired" {
   var day = in_the_locker()
   expect day.wait(48h) == "expired P1 A"
-  for event in [parcel("P2", "A"), departs("V", "A"), :door_broken(door("A", 1))] {
-    _ = day.tell(event)
-  }
-
+  day.play([parcel("P2", "A"), departs("V", "A"), :door_broken(door("A", 1))])
   expect day.tell(arrives("V", "A")) == "delayed P2 A doors_broken"
   expect day.tell(:door_repaired(door("A", 1))) == ""
   expect day.tell(arrives("V", "A")) == "take_out V P1 A 1; door_pending V P2 A 1"
@@ -151,12 +139,12 @@ test "word that an expired parcel has gone is taken, even if its door is thought
 test "a parcel can be taken out of a broken door before it expires, and entered again" {
   var day = Story([locker("A", "S M")])
   day.deliver("X Y", "A")
-  for event in [Event.door_broken(door("A", 1)), departs("V", "A")] { _ = day.tell(event) }
+  day.play([:door_broken(door("A", 1)), departs("V", "A")])
   expect day.tell(arrives("V", "A")) == ""
   expect day.tell(takes_out("V", "Y")) fails Refusal.not_expired
   expect day.tell(takes_out("V", "X")) == ""
 
-  for event in [Event.picked_up(about("Y")), returns("V")] { _ = day.tell(event) }
+  day.play([:picked_up(about("Y")), returns("V")])
   _ = day.wait(24h)
   expect day.tell(parcel("X", "A")) == "" and day.wait(25h) == ""
   expect day.tell(departs("V", "A")) == "loading_list V 20 [A [X]]"
@@ -227,7 +215,7 @@ test "a door that may have a parcel behind it is held until the courier says" {
 
 test "a courier isn't told of a door from the van's last trip" {
   var day = at_the_door()
-  for event in [returns("V"), departs("V", "A")] { _ = day.tell(event) }
+  day.play([returns("V"), departs("V", "A")])
   expect day.tell(arrives("V", "A")) == ""
 }
 

@@ -2,15 +2,13 @@ import ./story { Story, about, arrives, departs, door, locker, parcel, returns }
 
 test "a van takes what there's room for at its stops, and each parcel left has a reason" {
   var day = Story([locker("A", "S M"), locker("B", "S"), locker("C", "S")])
-  for name in ["P1", "P2", "P3"] { _ = day.tell(parcel(name, "A")) }
-  for event in [
+  day.receive("P1 P2 P3", "A")
+  day.play([
     parcel("BIG", "B", "L"),
     parcel("LOW", "B", "S_"),
     parcel("P4", "B"),
     parcel("P5", "C"),
-  ] {
-    _ = day.tell(event)
-  }
+  ])
 
   expect day.tell(departs("V", "A B"))
     == "loading_list V 60 [A [P1 P2] B [P4]]; "
@@ -80,7 +78,7 @@ test "each stop is loaded for the stays that will have ended when the van is due
 test "a van that's due later is loaded for more pickups" {
   var day = Story([locker("A", "S S S S S")])
   day.deliver("O1 O2 O3 O4 O5", "A")
-  for name in ["P1", "P2", "P3"] { _ = day.tell(parcel(name, "A")) }
+  day.receive("P1 P2 P3", "A")
 
   // At 6% an hour, 0.8 of the five go in three hours, 1.1 in four, and 2.1 in nine.
   (hours, list) = each((3, "0 [A []]"), (4, "20 [A [P1]]"), (9, "40 [A [P1 P2]]"))
@@ -90,7 +88,7 @@ test "a van that's due later is loaded for more pickups" {
 test "vans that are out together share the pickups that are expected by the time each is due" {
   var day = Story([locker("A", "S S S S S")])
   day.deliver("O1 O2 O3 O4 O5", "A")
-  for name in ["P1", "P2", "P3"] { _ = day.tell(parcel(name, "A")) }
+  day.receive("P1 P2 P3", "A")
   expect day.tell(departs("V1", "A", minutes: 180))
     == "loading_list V1 0 [A []]; "
       + "delayed P1 A locker_full; delayed P2 A locker_full; delayed P3 A locker_full"

@@ -60,7 +60,7 @@ test "a parcel that was waiting for a high door to be emptied doesn't get it" {
   var day = Story([locker("A", "S")])
   day.deliver("OLD", "A")
   _ = day.wait(48h)
-  for event in [parcel("P1", "A"), departs("V", "A")] { _ = day.tell(event) }
+  day.play([parcel("P1", "A"), departs("V", "A")])
   expect day.tell(arrives("V", "A")) == "take_out V OLD A 1; door_pending V P1 A 1"
   expect day.tell(asks_low("P1")) == "" and day.tell(takes_out("V", "OLD")) == ""
   expect day.wait(1h) == "delayed P1 A no_suitable_door"
@@ -156,9 +156,9 @@ test "so does one for a parcel that's on a van or has a low door, which counts i
 
 test "but not one that's refused" {
   var day = declined("S")
-  for event in [departs("V", "A"), arrives("V", "A")] { _ = day.tell(event) }
+  day.play([departs("V", "A"), arrives("V", "A")])
   expect day.tell(asks_low("P")) fails Refusal.too_late
-  for event in [Event.door_broken(door("A", 1)), :not_deposited(about("P"))] { _ = day.tell(event) }
+  day.play([:door_broken(door("A", 1)), :not_deposited(about("P"))])
   expect day.tell(returns("V")) == "delayed P A brought_back"
 }
 
@@ -193,7 +193,7 @@ test "it's withdrawn in quiet hours too, and the next one waits for the round" {
 
 test "there's no next one if the parcel's own locker has a low door for it by then" {
   var day = Story([locker("A", "S_"), locker("B", "S", 334), locker("C", "S_", 667)])
-  for name in ["P1", "P2"] { _ = day.tell(parcel(name, "A")) }
+  day.receive("P1 P2", "A")
   _ = day.tell(:parcel_recalled(about("P1")))
   expect day.tell(asks_low("P2")) == "offer_closed P2 B withdrawn"
 }
@@ -228,10 +228,7 @@ test "a low door that the courier has been given is kept, and so is the hour to 
 
 test "if that door won't open, the next one is low too" {
   var day = at_the_door("S_ M L_")
-  for event in [asks_low("P1"), :door_broken(door("A", 1)), :not_deposited(about("P1"))] {
-    _ = day.tell(event)
-  }
-
+  day.play([asks_low("P1"), :door_broken(door("A", 1)), :not_deposited(about("P1"))])
   expect day.tell(arrives("V", "A")) == "door_assigned V P1 A 3"
 }
 
@@ -255,10 +252,7 @@ test "it's too late once the deposit is confirmed, whatever the door, until the 
   (doors, kind) = each(("S S_", "S"), ("S_", "S"), ("S_", "S_"))
   var day = Story([locker("A", doors)])
   expect day.tell(asks_low("P1")) fails Refusal.unknown_parcel
-  for event in [parcel("P1", "A", kind), departs("V", "A"), arrives("V", "A")] {
-    _ = day.tell(event)
-  }
-
+  day.play([parcel("P1", "A", kind), departs("V", "A"), arrives("V", "A")])
   expect day.tell(:deposited(about("P1"))) == "ready P1 A 1 10T07:00Z"
   expect day.tell(asks_low("P1")) fails Refusal.too_late
   expect day.wait(48h) == "expired P1 A"

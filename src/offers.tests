@@ -81,7 +81,7 @@ test "an offer is only withdrawn if the room is expected by the time that the va
 test "those left for lack of a door are asked in order, while there's room nearby" {
   var day = Story([locker("A", "S")])
   for number in 1..=5 { _ = day.tell(parcel("P{number}", "A")) }
-  for event in [locker("B", "S", 600), locker("C", "S S", 300)] { _ = day.tell(event) }
+  day.play([locker("B", "S", 600), locker("C", "S S", 300)])
   expect day.tell(departs("V", "A", liters: 0))
       .split_text("; ")
       .filter(news => news.starts_with("offer"))
@@ -152,7 +152,7 @@ test "those who are waiting for a locker are asked once its last door has broken
 
 test "a break that leaves a line unserved asks each parcel once, and the hours without a van run on" {
   var day = Story([locker("A", "S"), locker("B", "S S S", 334), locker("C", "S", 667)])
-  for event in [parcel("P1", "B"), parcel("P2", "B"), parcel("P3", "A")] { _ = day.tell(event) }
+  day.play([parcel("P1", "B"), parcel("P2", "B"), parcel("P3", "A")])
   expect day.tell(parcel("P4", "A")) == "offer P4 A locker_full B 334 08T08:00Z"
   _ = day.wait(15m)
   for number in [1, 2] { expect day.tell(:door_broken(door("B", number))) == "" }
@@ -182,7 +182,7 @@ test "an offer that a break leaves unserved is withdrawn, and the next one has a
 
 test "there's no next one if the parcel's own locker has room by then" {
   var day = asked()
-  for event in [locker("C", "S", 600), :picked_up(about("P1"))] { _ = day.tell(event) }
+  day.play([locker("C", "S", 600), :picked_up(about("P1"))])
   expect day.tell(:door_broken(door("B", 1))) == "offer_closed P2 B withdrawn"
 }
 
@@ -203,7 +203,7 @@ test "only those with no suitable door left are asked, and not again after a no"
 test "an occupied door counts as working, and a parcel on a van isn't asked about" {
   var day = Story([locker("A", "S S S"), locker("B", "S S S", 334)])
   day.deliver("P1", "A")
-  for event in [parcel("P2", "A"), departs("V2", "A"), parcel("P3", "A")] { _ = day.tell(event) }
+  day.play([parcel("P2", "A"), departs("V2", "A"), parcel("P3", "A")])
   for number in [3, 2] { expect day.tell(:door_broken(door("A", number))) == "" }
   expect day.tell(:door_broken(door("A", 1)))
     == "delayed P1 A own_door_broken; offer P3 A doors_broken B 334 08T08:00Z"
@@ -218,9 +218,7 @@ test "nor is one that the door never suited, or one whose offer of another locke
 
 test "parcels that a break leaves unserved are dealt with one at a time, in the order of the line" {
   var day = Story([locker("A", ""), locker("B", "L L L", 300), locker("C", "S S", 600)])
-  for event in [locker("D", "L", 900), parcel("BIG", "B", "L"), parcel("ASKED", "A")] {
-    _ = day.tell(event)
-  }
+  day.play([locker("D", "L", 900), parcel("BIG", "B", "L"), parcel("ASKED", "A")])
 
   for event in [parcel("LAST", "B"), :door_broken(door("B", 1)), :door_broken(door("B", 2))] {
     expect day.tell(event) == ""

@@ -3,19 +3,9 @@ import ./story { Story, about, arrives, departs, door, locker, parcel }
 test "a report counts each door once, by size and state, and lists the parcels to come" {
   var day = Story([locker("A", "S S S M M L L L")])
   for name in ["S1", "S2", "M1", "L1"] { _ = day.tell(parcel(name, "A", name[..1])) }
-  for event in [
-    departs("V", "A"),
-    arrives("V", "A"),
-    :deposited(about("S1")),
-    :deposited(about("S2")),
-  ] {
-    _ = day.tell(event)
-  }
-
+  day.play([departs("V", "A"), arrives("V", "A"), :deposited(about("S1")), :deposited(about("S2"))])
   _ = day.wait(48h)
-  for event in [Event.deposited(about("M1")), :door_broken(door("A", 2)), parcel("S3", "A")] {
-    _ = day.tell(event)
-  }
+  day.play([:deposited(about("M1")), :door_broken(door("A", 2)), parcel("S3", "A")])
 
   // The counts are of free, reserved, occupied, expired and broken doors.
   expect day.tell(:report_asked(events.AboutLocker { locker: LockerId("A") }))

@@ -46,7 +46,7 @@ test "the round asks those who were silent, but nobody with an open offer" {
 
 test "it goes by arrival across all lockers, leaves out a no, and comes before an event" {
   var day = two_lockers("11T12:00Z", "S S")
-  for event in [locker("C", "S", 667), locker("D", "S", 1001)] { _ = day.tell(event) }
+  day.play([locker("C", "S", 667), locker("D", "S", 1001)])
   for (name, to) in [("P1", "A"), ("P2", "C"), ("P3", "D")] { day.expect_no_offers(name, to) }
   expect day.tell(parcel("P4", "A")) == "offer P4 A locker_full B 334 11T13:00Z"
   expect day.tell(answers("P4", "B", false)) == "offer_closed P4 B declined"
@@ -66,7 +66,7 @@ test "it goes by arrival across all lockers, leaves out a no, and comes before a
 
 test "each round asks those who are unserved until they say no, and the 30 hours run on" {
   var day = two_lockers("11T20:45Z", "S")
-  for event in [locker("C", "S", 667), :door_broken(door("A", 1))] { _ = day.tell(event) }
+  day.play([locker("C", "S", 667), :door_broken(door("A", 1))])
   expect day.tell(parcel("P1", "A")) == "offer P1 A doors_broken B 334 12T06:45Z"
   expect day.wait_until("11T23:00Z").is_empty()
   expect day.tell(:door_broken(door("B", 1))) == "offer_closed P1 B withdrawn"
@@ -151,7 +151,7 @@ test "a quiet hour that the clock skips has no round, and one that it repeats ha
     ),
   )
   var day = two_lockers(night, "S", Policy { quiet: quiet("2-3") })
-  for name in ["P1", "P2"] { _ = day.tell(parcel(name, "A")) }
+  day.receive("P1 P2", "A")
   expect day.wait(3h) == told
 }
 
@@ -203,7 +203,7 @@ test "a day off's round isn't one that was missed" {
 
 test "the deadlines of an outage keep their times, and come before its round" {
   var day = two_lockers("11T20:30Z", "S")
-  for name in ["P1", "P2"] { _ = day.tell(parcel(name, "A")) }
+  day.receive("P1 P2", "A")
   expect day.restart("12T07:00Z")
     == ["12T06:30Z offer_closed P2 B no_answer", "12T07:00Z offer P2 A locker_full B 334 12T08:00Z"]
 }

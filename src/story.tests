@@ -14,18 +14,17 @@ pub const start = Moment.from_seconds(1_799_391_600)  // 2027-01-08 at 8:00 in P
 
 pub type Story { pub depot: Depot, pub now: Moment = start }
 
-// Begins with these events, and ignores their notices.
-pub fn Story.new(setup: [Event]) -> Story {
-  var story = Story { depot: Depot.new() }
-  for event in setup { _ = story.tell(event) }
-  story
+pub fn Story.new(setup: [Event]) -> Story { begin(start, Policy {}, setup) }
+
+// Begins at a time that's written as for `utc`.
+pub fn Story.at(when: Str, policy: Policy, setup: [Event]) -> Story {
+  begin(utc(when), policy, setup)
 }
 
-// The same, at a time that's written as for `utc`, and under that policy.
-pub fn Story.at(when: Str, policy: Policy, setup: [Event]) -> Story {
-  var story = Story { depot: Depot.new(), now: utc(when) }
+fn begin(now: Moment, policy: Policy, setup: [Event]) -> Story {
+  var story = Story { depot: Depot.new(), now }
   story.depot.policy = policy
-  for event in setup { _ = story.tell(event) }
+  story.play(setup)
   story
 }
 
@@ -48,6 +47,16 @@ pub fn Story.tell(edit self, event: Event) -> Text {
   in_brief(@depot.take_notices())
 }
 
+// Tells each of these, and ignores their notices.
+pub fn Story.play(edit self, batch: [Event]) {
+  for event in batch { _ = @tell(event) }
+}
+
+// Brings these small parcels to the depot, and ignores their notices.
+pub fn Story.receive(edit self, names: Str, to: Str) {
+  @play(names.words().map(name => parcel(name, to)))
+}
+
 pub fn Story.wait(edit self, time: Duration) -> Text {
   @now += time
   @depot.advance(@now)
@@ -67,8 +76,8 @@ pub fn with_times(notices: [Notice]) -> List<Text> {
 
 // Takes these small parcels all the way into a locker, on a van of their own.
 pub fn Story.deliver(edit self, names: Str, to: Str) {
-  for name in names.words() { _ = @tell(parcel(name, to)) }
-  for event in [departs("EARLY", to), arrives("EARLY", to)] { _ = @tell(event) }
+  @receive(names, to)
+  @play([departs("EARLY", to), arrives("EARLY", to)])
   for name in names.words() { _ = @tell(:deposited(about(name))) }
   _ = @tell(returns("EARLY"))
 }

@@ -12,9 +12,9 @@ fn between_two_stays() -> Story {
     :deposited(about("X")),
   ])
   _ = day.wait(2m)
-  for event in [Event.deposited(about("Y")), returns("V")] { _ = day.tell(event) }
+  day.play([:deposited(about("Y")), returns("V")])
   expect day.wait(48h - 1m) == "expired X A"
-  for event in [parcel("P", "A"), departs("V", "A")] { _ = day.tell(event) }
+  day.play([parcel("P", "A"), departs("V", "A")])
   expect day.tell(arrives("V", "A")) == "take_out V X A 2; door_pending V P A 2"
   day
 }
@@ -39,7 +39,7 @@ test "it doesn't wait for an expired parcel whose door was repaired after the co
   var day = Story([locker("A", "S M L")])
   day.deliver("X Y Z", "A")
   _ = day.wait(48h)
-  for event in [parcel("P", "A"), departs("V", "A")] { _ = day.tell(event) }
+  day.play([parcel("P", "A"), departs("V", "A")])
   has_asked_before = each(false, true)
   if has_asked_before { _ = day.tell(arrives("V", "A")) }
 
@@ -55,10 +55,7 @@ test "nor for a new parcel that has the id of one that the courier was told to t
   var day = Story([locker("A", "S M")])
   day.deliver("X Y", "A")
   _ = day.wait(48h)
-  for event in [parcel("P", "A"), departs("V", "A"), arrives("V", "A"), :picked_up(about("X"))] {
-    _ = day.tell(event)
-  }
-
+  day.play([parcel("P", "A"), departs("V", "A"), arrives("V", "A"), :picked_up(about("X"))])
   day.deliver("X", "A")
   expect day.wait(48h).ends_with("expired X A")
   expect day.tell(takes_out("V", "Y")) == "door_assigned V P A 2"
@@ -75,7 +72,7 @@ test "each courier is held to what they were told themselves" {
 test "a door that breaks after the courier was told to empty it isn't waited for" {
   var day = between_two_stays()
   _ = day.wait(2m)
-  for event in [arrives("V", "A"), :door_broken(door("A", 1))] { _ = day.tell(event) }
+  day.play([arrives("V", "A"), :door_broken(door("A", 1))])
   expect day.tell(takes_out("V", "X")) == "door_assigned V P A 2"
 }
 
