@@ -1,5 +1,5 @@
 import ./story {
-  Story, about, arrives, days_off, departs, door, locker, parcel, returns, takes_out,
+  Story, about, arrives, at_the_door, days_off, departs, door, locker, parcel, returns, takes_out,
 }
 
 test "30 hours without a van is a delay, which is reported once" {
@@ -35,7 +35,7 @@ test "a van that's an hour late is a delay, and so is an hour without word of a 
 }
 
 test "that hour starts again when a reserved door is repaired" {
-  var day = Story([locker("A", "S"), parcel("P1", "A"), departs("V", "A"), arrives("V", "A")])
+  var day = at_the_door()
   expect day.tell(:door_broken(door("A", 1))) == "delayed P1 A own_door_broken"
   expect day.wait(each(5m, 5h)) == ""
   expect day.tell(:door_repaired(door("A", 1))) == ""
@@ -57,7 +57,7 @@ test "a van that came and found no room isn't called late" {
 }
 
 test "nor is one whose courier leaves an expired parcel in the way" {
-  var day = Story([locker("A", "S"), parcel("P1", "A"), departs("V", "A"), arrives("V", "A")])
+  var day = at_the_door()
   _ = day.tell(:deposited(about("P1")))
   _ = day.wait(48h)
   day.play([parcel("P2", "A"), departs("W", "A"), arrives("W", "A")])

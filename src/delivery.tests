@@ -1,8 +1,6 @@
-import ./story { Story, about, answers, arrives, departs, door, locker, parcel, returns, takes_out }
-
-// Locker A has one door, and van V's courier has just been given it for P1.
-fn at_the_door() -> Story {
-  Story([locker("A", "S"), parcel("P1", "A"), departs("V", "A"), arrives("V", "A")])
+import ./story {
+  Story, about, answers, arrives, asks_report, at_the_door, departs, door, locker, parcel, returns,
+  takes_out,
 }
 
 fn in_the_locker() -> Story {
@@ -148,7 +146,7 @@ test "a parcel can be taken out of a broken door before it expires, and entered 
   _ = day.wait(24h)
   expect day.tell(parcel("X", "A")) == "" and day.wait(25h) == ""
   expect day.tell(departs("V", "A")) == "loading_list V 20 [A [X]]"
-  expect day.tell(:report_asked(events.AboutLocker { locker: LockerId("A") }))
+  expect day.tell(asks_report("A"))
     == "report A [small 0 0 0 0 1 medium 1 0 0 0 0 large 0 0 0 0 0] [X]"
 }
 

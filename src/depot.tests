@@ -1,7 +1,10 @@
 // Throws events at a small, crowded depot in any order, while the auditor watches.
 import random
 import ./auditor { Auditor, TimeOff, tick }
-import ./story { about, arrives, asks_low, departs, door, locker, parcel, returns, takes_out }
+import ./story {
+  about, answers, arrives, asks_low, asks_report, departs, door, locker, nights, parcel, returns,
+  takes_out,
+}
 
 fn one_of(edit rng: random.Rng, words: Str) -> Text {
   choices = words.words().list()
@@ -12,11 +15,7 @@ fn random_event(edit rng: random.Rng) -> Event {
   (name, van, place) = ("P{rng.below(12)}", one_of(edit rng, "V W"), one_of(edit rng, "A B C"))
   match rng.below(34) {
     0..=4 => parcel(name, place, one_of(edit rng, "S S S S_ M M_ L L_"))
-    5..=10 => :answered(events.Answer {
-      parcel: ParcelId(name),
-      offered: LockerId(place),
-      accepts: rng.below(4) > 0,
-    })
+    5..=10 => answers(name, place, accepts: rng.below(4) > 0)
     11..=12 => departs(
       van,
       if rng.below(2) == 0 { place } else { "C A B" },
@@ -31,14 +30,14 @@ fn random_event(edit rng: random.Rng) -> Event {
     27 => :picked_up(about(name))
     28 => :parcel_recalled(about(name))
     29 => :door_broken(door(place, 1 + rng.below(4)))
-    30 => :report_asked(events.AboutLocker { locker: LockerId(place) })
+    30 => asks_report(place)
     31 => asks_low(name)
     else => :door_repaired(door(place, 1 + rng.below(4)))
   }
 }
 
-// A round in the ticket's words: after the deadlines, each parcel in turn is treated as if it had
-// just arrived.
+// A slow and obvious round, to check `hold_round` against: after the deadlines, each parcel in turn
+// is treated as if it had just arrived.
 fn plain_round(take planner: Depot, round: Moment) -> Depot {
   planner.pass_deadlines(round)
   in_order = planner.parcels.values().sorted_by(each => each.rank).map(each => each.id)
@@ -119,7 +118,7 @@ test "nor do any quiet hours and days off, as the clock changes" (seed: u64) {
 }
 
 test "nor does a year of nights and Sundays, with many asked in its rounds" {
-  policy = Policy { stay: 10h, quiet: story.quiet("22-7"), days_off: story.days_off("sun") }
+  policy = Policy { ..nights(), stay: 10h, days_off: story.days_off("sun") }
   time_off = TimeOff { hours: [22, 23, 0, 1, 2, 3, 4, 5, 6], days: ["sun"] }
   expect audit(1, 30_000, policy, time_off).asked_in_rounds > 50
 }

@@ -1,4 +1,4 @@
-import ./story { Story, about, arrives, departs, door, locker, parcel, returns }
+import ./story { Story, about, departs, locker, parcel, returns }
 
 test "a van takes what there's room for at its stops, and each parcel left has a reason" {
   var day = Story([locker("A", "S M"), locker("B", "S"), locker("C", "S")])

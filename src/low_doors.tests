@@ -1,6 +1,6 @@
 import ./story {
-  Story, about, answers, arrives, asks_low, departs, door, locker, parcel, quiet, returns,
-  takes_out,
+  Story, about, answers, arrives, asks_low, asks_report, at_the_door, departs, door, locker, nights,
+  parcel, returns, takes_out,
 }
 
 test "a parcel at the depot gets a low door once that's asked for, however often" {
@@ -14,7 +14,7 @@ test "it keeps its place in line, and whoever loses their room is asked by the n
   var day =
     Story([locker("A", "S S_"), locker("B", "S_", 334), parcel("P1", "A"), parcel("P2", "A", "S_")])
   for name in ["P1", "P2"] { expect day.tell(asks_low(name)) == "" }
-  expect day.tell(:report_asked(events.AboutLocker { locker: LockerId("A") })).ends_with("[P1 P2]")
+  expect day.tell(asks_report("A")).ends_with("[P1 P2]")
   expect day.tell(departs("V", "A"))
     == "loading_list V 20 [A [P1]]; delayed P2 A locker_full; "
       + "offer P2 A locker_full B 334 08T08:00Z"
@@ -67,7 +67,7 @@ test "a parcel that was waiting for a high door to be emptied doesn't get it" {
 }
 
 test "in quiet hours the offer waits for the round, and the hours without a van run on" {
-  var day = Story.at("11T12:00Z", Policy { quiet: quiet("22-7") }, [
+  var day = Story.at("11T12:00Z", nights(), [
     locker("A", "S S_"),
     locker("B", "S_", 334),
     :door_broken(door("A", 2)),
@@ -122,7 +122,7 @@ test "a no stands if a low door had been asked for by then, however often that's
 
 // P's recipient has said no to B. A has one door, which Q was ahead for until it was recalled.
 fn declined(kind: Str) -> Story {
-  var day = Story.at("11T12:00Z", Policy { quiet: quiet("22-7") }, [
+  var day = Story.at("11T12:00Z", nights(), [
     locker("A", kind),
     locker("B", "S_", 334),
     parcel("Q", "A"),
@@ -164,7 +164,7 @@ test "but not one that's refused" {
 
 // It's 21:30. A is full, and P2's recipient has just been offered B, which has these doors.
 fn offered(doors: Str) -> Story {
-  var day = Story.at("11T20:30Z", Policy { quiet: quiet("22-7") }, [
+  var day = Story.at("11T20:30Z", nights(), [
     locker("A", "M"),
     locker("B", doors, 334),
     locker("C", "M_", 667),
@@ -208,13 +208,6 @@ test "an offer stays open if that locker's low door is merely taken" {
   expect day.tell(departs("V", "B"))
     == "loading_list V 0 [B []]; delayed P1 B locker_full; "
       + "offer P1 B locker_full C 333 08T08:00Z"
-}
-
-// Van V's courier has just been given door 1 for P1.
-fn at_the_door(doors: Str) -> Story {
-  var day = Story([locker("A", doors), parcel("P1", "A"), departs("V", "A")])
-  expect day.tell(arrives("V", "A")) == "door_assigned V P1 A 1"
-  day
 }
 
 test "a low door that the courier has been given is kept, and so is the hour to confirm it" {

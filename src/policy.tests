@@ -1,9 +1,9 @@
 import ./story {
-  Story, about, answers, arrives, departs, door, locker, parcel, quiet, returns, utc,
+  Story, about, answers, arrives, at_the_door, departs, door, locker, nights, parcel, returns, utc,
 }
 
 test "a stay lasts as long as the operator said when it began" {
-  var day = Story([locker("A", "S"), parcel("P1", "A"), departs("V", "A"), arrives("V", "A")])
+  var day = at_the_door()
   (stay, until) = each((5h, "08T12:00Z"), (72h, "11T07:00Z"))
   day.depot.policy.stay = stay
   expect day.tell(:deposited(about("P1"))) == "ready P1 A 1 {until}"
@@ -54,9 +54,6 @@ test "the stay, the answer time, the look-ahead and the reach all apply together
   expect day.wait_until("11T19:00Z")
     == ["11T09:15Z offer_closed P B no_answer", "11T18:30Z expired X B"]
 }
-
-// In January that's from 21:00 to 6:00 UTC.
-fn nights() -> Policy { Policy { quiet: quiet("22-7") } }
 
 test "the answer time only counts time that isn't quiet" {
   (asked, answer_time, deadline) = each(

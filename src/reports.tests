@@ -1,4 +1,4 @@
-import ./story { Story, about, arrives, departs, door, locker, parcel }
+import ./story { Story, about, arrives, asks_report, departs, door, locker, parcel }
 
 test "a report counts each door once, by size and state, and lists the parcels to come" {
   var day = Story([locker("A", "S S S M M L L L")])
@@ -8,13 +8,11 @@ test "a report counts each door once, by size and state, and lists the parcels t
   day.play([:deposited(about("M1")), :door_broken(door("A", 2)), parcel("S3", "A")])
 
   // The counts are of free, reserved, occupied, expired and broken doors.
-  expect day.tell(:report_asked(events.AboutLocker { locker: LockerId("A") }))
+  expect day.tell(asks_report("A"))
     == "report A [small 1 0 0 1 1 medium 1 0 1 0 0 large 2 1 0 0 0] [L1 S3]"
 }
 
 test "there's no report of an unknown locker" {
   var day = Story([locker("A", "S")])
-  expect day.tell(:report_asked(events.AboutLocker {
-    locker: LockerId("B"),
-  })) fails Refusal.unknown_locker
+  expect day.tell(asks_report("B")) fails Refusal.unknown_locker
 }

@@ -1,9 +1,8 @@
-// In January the Polish clock is an hour ahead, so 22-7 is from 21:00 to 6:00 UTC.
+// In January the Polish clock is an hour ahead of the times here, which are in UTC.
 import ./story {
-  Story, about, answers, arrives, days_off, departs, door, locker, parcel, quiet, returns,
+  Story, about, answers, arrives, asks_report, days_off, departs, door, locker, nights, parcel,
+  quiet, returns,
 }
-
-fn nights() -> Policy { Policy { quiet: quiet("22-7") } }
 
 // A has one door, and B is 334 m away.
 fn two_lockers(when: Str, doors_of_b: Str, policy: Policy = nights()) -> Story {
@@ -60,7 +59,7 @@ test "it goes by arrival across all lockers, leaves out a no, and comes before a
   day.now = story.utc("12T06:00Z")
   expect day.tell(parcel("P9", "B"))
     == "offer P6 C locker_full B 333 12T07:00Z; offer P7 A locker_full B 334 12T07:00Z"
-  expect day.tell(:report_asked(events.AboutLocker { locker: LockerId("B") }))
+  expect day.tell(asks_report("B"))
     == "report B [small 2 0 0 0 0 medium 0 0 0 0 0 large 0 0 0 0 0] [P6 P7 P9]"
 }
 

@@ -28,6 +28,13 @@ fn begin(now: Moment, policy: Policy, setup: [Event]) -> Story {
   story
 }
 
+// Locker A has these doors, and van V's courier has just been given door 1 for P1.
+pub fn at_the_door(doors: Str = "S") -> Story {
+  var day = Story([locker("A", doors), parcel("P1", "A"), departs("V", "A")])
+  expect day.tell(arrives("V", "A")) == "door_assigned V P1 A 1"
+  day
+}
+
 // Reads a time in 2027 as `in_brief` writes it: "11T06:00Z" in January, or "2027-03-28T05:00Z".
 pub fn utc(when: Str) -> Moment {
   month = if when.starts_with("2027-") { "" } else { "2027-01-" }
@@ -37,6 +44,9 @@ pub fn utc(when: Str) -> Moment {
 pub fn quiet(hours: Str) -> QuietHours {
   QuietHours.read(hours) else panic("those aren't quiet hours")
 }
+
+// It's quiet from 22:00 to 7:00 in Poland, which in January is from 21:00 to 6:00 UTC.
+pub fn nights() -> Policy { Policy { quiet: quiet("22-7") } }
 
 pub fn days_off(days: Str) -> DaysOff { DaysOff.read(days) else panic("those aren't days off") }
 
@@ -137,6 +147,8 @@ pub fn parcel(name: Str, to: Str, kind: Str = "S") -> Event {
 }
 
 pub fn asks_low(name: Str) -> Event { :low_door_asked(about(name)) }
+
+pub fn asks_report(of: Str) -> Event { :report_asked(events.AboutLocker { locker: LockerId(of) }) }
 
 pub fn answers(name: Str, offered: Str, accepts: Bool) -> Event {
   :answered(events.Answer { parcel: ParcelId(name), offered: LockerId(offered), accepts })

@@ -1,9 +1,9 @@
 // These tests run the worker and its senders on a simulated machine.
 import sim
 import server/scenarios { CommandResult, HostProcess, power_loss, run_command, start_command, wait }
-import ./ids { LockerId, ParcelId }
+import ./ids { ParcelId }
 import ./main
-import ./story { arrives, asks_low, departs, locker, parcel }
+import ./story { answers, arrives, asks_low, departs, locker, parcel }
 
 with scenarios
 
@@ -35,10 +35,6 @@ fn readable(log: Str) -> List<Notice> {
 // P1 can't fit A, so its recipient is offered B.
 fn make_offer() {
   expect send([locker("A", "S"), locker("B", "L", 300), parcel("P1", "A", "L")]).exit_code == 0
-}
-
-fn yes() -> Event {
-  :answered(events.Answer { parcel: ParcelId("P1"), offered: LockerId("B"), accepts: true })
 }
 
 fn outcomes(process: HostProcess) -> List<notices.Outcome> {
@@ -97,7 +93,7 @@ test "an offer outlasts a restart, but not its deadline" {
     wait(downtime)
 
     second = start_worker()
-    expect send([yes()]).exit_code == if outcome is :accepted { 0 } else { 1 }
+    expect send([answers("P1", "B", true)]).exit_code == if outcome is :accepted { 0 } else { 1 }
     wait(1s)
     expect outcomes(second) == [outcome] and printed(second).size == 1
     expect second.stdout() == notices.as_lines(printed(second))  // It has no line to finish.
@@ -356,7 +352,7 @@ test "so does a log that can't be synced" {
 
 test "a sender needs a worker, and a folder can have only one" {
   with_machine(() => {
-    expect send([yes()]).exit_code == 2
+    expect send([answers("P1", "B", true)]).exit_code == 2
     _ = start_worker()
     expect run_command("run data")
       == CommandResult { exit_code: 2, stderr: "lockers: another worker is using data\n" }
@@ -397,7 +393,7 @@ test "after missing rounds it holds one as it starts, in time to be answered" {
     second = start_in_quiet_hours()
     expect offer_times(printed(second)) == ["2027-03-02T12:00"]
     expect second.stdout() == notices.as_lines(printed(second))
-    expect send([yes()]).exit_code == 0
+    expect send([answers("P1", "B", true)]).exit_code == 0
   })
 }
 
@@ -466,6 +462,6 @@ test "a start that can't open its log or its socket leaves the missed round for 
     [asked] = readable(log_text()) else panic("there should only be the offer")
     expect offer_times([asked]) == ["2027-03-01T14:00"]
     expect asked.news.value is :offer(question) and question.deadline == asked.at + 20s
-    expect send([yes()]).exit_code == 0
+    expect send([answers("P1", "B", true)]).exit_code == 0
   })
 }
