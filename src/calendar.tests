@@ -1,6 +1,6 @@
 import ./story { days_off, quiet, utc }
 
-test "it's quiet from the first hour until the second, in winter and in summer" {
+test "quiet hours last from the first hour until the second, in winter and in summer" {
   (hours, begins, ends) = each(
     ("22-7", "11T21:00Z", "12T06:00Z"),
     ("22-07", "2027-07-05T20:00Z", "2027-07-06T05:00Z"),

@@ -9,7 +9,7 @@ test "30 hours without a van is a delay, which is reported once" {
   expect day.wait(1000h) == ""
 }
 
-test "those hours count from the last van that left the parcel behind" {
+test "the 30 hours for no_van count from the last van that left the parcel behind" {
   var day = Story([locker("A", "S"), parcel("P1", "A")])
   _ = day.wait(10h)
   expect day.tell(departs("V", "A", liters: 0)) == "loading_list V 0 [A []]; delayed P1 A van_full"
@@ -17,7 +17,7 @@ test "those hours count from the last van that left the parcel behind" {
   expect day.wait(1m) == "delayed P1 A no_van"
 }
 
-test "or from the van that brought it back" {
+test "the 30 hours for no_van count from the return of a van that brought the parcel back" {
   var day = Story([locker("A", "S"), parcel("P1", "A"), departs("V", "A")])
   _ = day.wait(1h)
   expect day.tell(returns("V")) == "delayed P1 A brought_back"
@@ -34,7 +34,7 @@ test "a van that's an hour late is a delay, and so is an hour without word of a 
   expect day.wait(1m) == "delayed P1 A deposit_unconfirmed"
 }
 
-test "that hour starts again when a reserved door is repaired" {
+test "the hour to confirm a deposit starts again when its door is repaired" {
   var day = at_the_door()
   expect day.tell(:door_broken(door("A", 1))) == "delayed P1 A own_door_broken"
   expect day.wait(each(5m, 5h)) == ""
@@ -56,7 +56,7 @@ test "a van that came and found no room isn't called late" {
   expect day.wait(48h) == ""
 }
 
-test "nor is one whose courier leaves an expired parcel in the way" {
+test "an expired parcel that's left in the way is reported as such, and not as a late van" {
   var day = at_the_door()
   _ = day.tell(:deposited(about("P1")))
   _ = day.wait(48h)
@@ -102,7 +102,7 @@ test "an expired parcel isn't blamed once its recipient has picked it up" {
   expect day.tell(arrives("V", "A")) == "door_assigned V P1 A 1"
 }
 
-test "or once another courier has taken it out and filled its door" {
+test "an expired parcel isn't blamed once another courier has taken it out and filled its door" {
   var day = pending()
   _ = day.tell(arrives("W", "A"))
   expect day.tell(takes_out("W", "OLD")) == "door_assigned W P2 A 1"
@@ -110,7 +110,7 @@ test "or once another courier has taken it out and filled its door" {
   expect day.wait(1h) == "delayed P1 A locker_full"
 }
 
-test "or once its door has broken" {
+test "an expired parcel isn't blamed for a delay once its door has broken" {
   var day = pending()
   day.play([returns("W"), :door_broken(door("A", 1))])
   expect day.wait(1h) == "delayed P1 A doors_broken"
@@ -123,7 +123,7 @@ test "what fell due in a long wait is dated when it fell due" {
 }
 
 // 14 January is a Thursday, and the Polish clock is an hour ahead.
-test "the 30 hours skip days off, and may run out just as one begins" {
+test "the 30 hours for no_van skip days off, and may run out just as one begins" {
   policy = Policy { days_off: days_off("sat,sun") }
   var day =
     Story.at("14T17:00Z", policy, [locker("A", "S"), locker("B", "S", 334), parcel("P1", "A")])
@@ -169,7 +169,7 @@ test "each van that leaves for a locker reminds the depot of a door that was nev
   expect day.tell(departs("V1", "A")) == "loading_list V1 0 [A []]; delayed P2 A locker_full"
 }
 
-test "but not while its trip lasts, or if the van goes elsewhere, or once the door is given up" {
+test "an unconfirmed door gets no reminder during its trip, from other routes, or once given up" {
   var day = Story([locker("A", "S"), locker("B", "S"), parcel("P1", "A"), departs("V1", "A")])
   _ = day.tell(arrives("V1", "A"))
   expect day.tell(departs("V2", "A")) == "loading_list V2 0 [A []]"
@@ -211,7 +211,7 @@ test "each van reminds the depot of parcels behind broken doors, by door, after 
       + "delayed P A locker_full"
 }
 
-test "those go in the order that the doors were listed, whatever their numbers" {
+test "reminders of broken doors go in the order that those were listed, whatever their numbers" {
   :locker_added(listed) = locker("A", "S S") else panic("that adds a locker")
   backward = events.NewLocker { ..listed, doors: listed.doors.reversed() }
   var day = Story([Event.locker_added(backward), locker("B", "S")])

@@ -150,7 +150,7 @@ test "a parcel can be taken out of a broken door before it expires, and entered 
     == "report A [small 0 0 0 0 1 medium 1 0 0 0 0 large 0 0 0 0 0] [X]"
 }
 
-test "but not if its deposit was never confirmed" {
+test "a parcel can't be taken out of a broken door if its deposit was never confirmed" {
   var day = at_the_door()
   _ = day.tell(:door_broken(door("A", 1)))
   expect day.tell(takes_out("V", "P1")) fails Refusal.not_in_locker

@@ -89,12 +89,12 @@ fn audit(
 
 test "no order of events breaks a rule" (seed: u64) { expect audit(seed, 1000).doors_given > 0 }
 
-test "nor does a long run, with many doors given and parcels redirected" {
+test "a long run breaks no rule, with many doors given and parcels redirected" {
   watcher = audit(1, 30_000)
   expect watcher.doors_given > 200 and watcher.redirected > 30 and watcher.lowered > 100
 }
 
-test "nor do any quiet hours and days off, as the clock changes" (seed: u64) {
+test "no rule is broken under any quiet hours and days off, as the clock changes" (seed: u64) {
   var rng = random.new(seed), time_off = TimeOff {}
   (from, length) = (rng.below(24), rng.below(24))
   for hour in from..from + length { time_off.hours.push(hour % 24) }
@@ -117,7 +117,7 @@ test "nor do any quiet hours and days off, as the clock changes" (seed: u64) {
   expect audit(seed, 1000, policy, time_off, start).doors_given > 0
 }
 
-test "nor does a year of nights and Sundays, with many asked in its rounds" {
+test "a year of quiet nights and Sundays off breaks no rule, with many asked in its rounds" {
   policy = Policy { ..nights(), stay: 10h, days_off: story.days_off("sun") }
   time_off = TimeOff { hours: [22, 23, 0, 1, 2, 3, 4, 5, 6], days: ["sun"] }
   expect audit(1, 30_000, policy, time_off).asked_in_rounds > 50

@@ -10,7 +10,7 @@ test "a parcel at the depot gets a low door once that's asked for, however often
   expect day.tell(arrives("V", "A")) == "door_assigned V P1 A 2; door_assigned V P2 A 1"
 }
 
-test "it keeps its place in line, and whoever loses their room is asked by the next van" {
+test "a low-door request keeps its place in line, and the next van asks whoever loses their room" {
   var day =
     Story([locker("A", "S S_"), locker("B", "S_", 334), parcel("P1", "A"), parcel("P2", "A", "S_")])
   for name in ["P1", "P2"] { expect day.tell(asks_low(name)) == "" }
@@ -21,14 +21,14 @@ test "it keeps its place in line, and whoever loses their room is asked by the n
   expect day.tell(arrives("V", "A")) == "door_assigned V P1 A 2"
 }
 
-test "it keeps its age, so it still goes first on a van that's too small" {
+test "a parcel keeps its age after a low-door request, so it goes first on a small van" {
   var day = Story([locker("A", "S_"), locker("B", "S"), parcel("P1", "A"), parcel("P2", "B")])
   _ = day.tell(asks_low("P1"))
   expect day.tell(departs("V", "B A", liters: 20))
     == "loading_list V 20 [B [] A [P1]]; delayed P2 B van_full"
 }
 
-test "with no room expected, the nearest locker with a low door of its size is offered" {
+test "a low-door request with no room is offered the nearest locker with a low door of its size" {
   var day = Story([
     locker("A", "M"),
     locker("B", "M S_", 334),
@@ -41,7 +41,7 @@ test "with no room expected, the nearest locker with a low door of its size is o
   expect day.tell(arrives("V", "C")) == "door_assigned V P1 C 2"
 }
 
-test "parcels on a van stay there, and the first in line gets the low door, whoever asked first" {
+test "after low-door requests on a van, the first in line gets the low door, whoever asked first" {
   var day = Story([
     locker("A", "S S_"),
     locker("B", "S_", 334),
@@ -56,7 +56,7 @@ test "parcels on a van stay there, and the first in line gets the low door, whoe
     == "delayed P2 A brought_back; offer P2 A locker_full B 334 08T08:00Z"
 }
 
-test "a parcel that was waiting for a high door to be emptied doesn't get it" {
+test "a low-door request keeps a pending parcel from getting the high door that's emptied" {
   var day = Story([locker("A", "S")])
   day.deliver("OLD", "A")
   _ = day.wait(48h)
@@ -66,7 +66,7 @@ test "a parcel that was waiting for a high door to be emptied doesn't get it" {
   expect day.wait(1h) == "delayed P1 A no_suitable_door"
 }
 
-test "in quiet hours the offer waits for the round, and the hours without a van run on" {
+test "a low-door request at night waits for the round, and the hours without a van run on" {
   var day = Story.at("11T12:00Z", nights(), [
     locker("A", "S S_"),
     locker("B", "S_", 334),
@@ -82,14 +82,14 @@ test "in quiet hours the offer waits for the round, and the hours without a van 
   expect day.wait_until("12T19:00Z") == ["12T18:00Z delayed P1 A no_van"]
 }
 
-test "someone who was silent is asked again, unless they had asked for a low door on arrival" {
+test "a low-door request asks someone who was silent again, unless it was made on arrival too" {
   (kind, told) = each(("S", "offer P1 A no_suitable_door B 334 08T09:00Z"), ("S_", ""))
   var day = Story([locker("A", ""), locker("B", "S_", 334), parcel("P1", "A", kind)])
   expect day.wait(1h) == "offer_closed P1 B no_answer"
   expect day.tell(asks_low("P1")) == told
 }
 
-test "someone who had said no is asked again, but not someone who has an open offer" {
+test "a low-door request asks again someone who had said no, but not someone with an open offer" {
   var day = Story([locker("A", "S"), locker("B", "S_ S_", 334), parcel("P1", "A")])
   for name in ["P2", "P3"] {
     expect day.tell(parcel(name, "A")) == "offer {name} A locker_full B 334 08T08:00Z"
@@ -133,7 +133,7 @@ fn declined(kind: Str) -> Story {
   day
 }
 
-test "a request in quiet hours cancels a no too, and the round asks again" {
+test "a low-door request in quiet hours cancels a no, and the round asks again" {
   var day = declined("S")
   expect day.wait(10h) == "" and day.tell(asks_low("P")) == ""
   expect day.wait_until("12T06:10Z") == ["12T06:00Z offer P A no_suitable_door B 334 12T07:00Z"]
@@ -141,7 +141,7 @@ test "a request in quiet hours cancels a no too, and the round asks again" {
   expect day.tell(departs("V", "A B")) == "loading_list V 20 [A [] B [P]]"
 }
 
-test "so does one for a parcel that's on a van or has a low door, which counts if it comes back" {
+test "a low-door request on a van or at a low door cancels a no, which counts if it comes back" {
   var day = declined("S_")
   _ = day.tell(departs("V", "A"))
   has_door = each(false, true)
@@ -154,7 +154,7 @@ test "so does one for a parcel that's on a van or has a low door, which counts i
     == "delayed P A brought_back; offer P A doors_broken B 334 11T13:00Z"
 }
 
-test "but not one that's refused" {
+test "a low-door request that's refused doesn't cancel a no" {
   var day = declined("S")
   day.play([departs("V", "A"), arrives("V", "A")])
   expect day.tell(asks_low("P")) fails Refusal.too_late
@@ -174,7 +174,7 @@ fn offered(doors: Str) -> Story {
   day
 }
 
-test "an offer of a locker with no working low door that fits is withdrawn, and another is made" {
+test "an offer that a low-door request leaves unserved is withdrawn, and another is made" {
   (doors, is_broken) = each(("M", false), ("M S_", false), ("M M_", true))
   var day = offered(doors)
   if is_broken { expect day.tell(:door_broken(door("B", 2))) == "" }
@@ -185,20 +185,20 @@ test "an offer of a locker with no working low door that fits is withdrawn, and 
   expect day.tell(parcel("P3", "B", "M")) == ""
 }
 
-test "it's withdrawn in quiet hours too, and the next one waits for the round" {
+test "a low-door request withdraws an unserved offer at night, and the next waits for the round" {
   var day = offered("M")
   expect day.wait(1h) == "" and day.tell(asks_low("P2")) == "offer_closed P2 B withdrawn"
   expect day.wait_until("12T06:30Z") == ["12T06:00Z offer P2 A no_suitable_door C 667 12T07:00Z"]
 }
 
-test "there's no next one if the parcel's own locker has a low door for it by then" {
+test "no offer follows a withdrawn one if the parcel's own locker has a low door for it by then" {
   var day = Story([locker("A", "S_"), locker("B", "S", 334), locker("C", "S_", 667)])
   day.receive("P1 P2", "A")
   _ = day.tell(:parcel_recalled(about("P1")))
   expect day.tell(asks_low("P2")) == "offer_closed P2 B withdrawn"
 }
 
-test "an offer stays open if that locker's low door is merely taken" {
+test "an offer outlasts a low-door request if the offered locker's low door is merely taken" {
   var day = Story([locker("A", ""), locker("B", "S_ S", 334), locker("C", "S_", 667)])
   day.deliver("O1 O2", "B")
   _ = day.tell(:picked_up(about("O1")))
@@ -210,7 +210,7 @@ test "an offer stays open if that locker's low door is merely taken" {
       + "offer P1 B locker_full C 333 08T08:00Z"
 }
 
-test "a low door that the courier has been given is kept, and so is the hour to confirm it" {
+test "a low-door request keeps a low door that was given already, and the hour to confirm it" {
   var day = at_the_door("S_ M")
   _ = day.wait(30m)
   for _ in 0..2 { expect day.tell(asks_low("P1")) == "" }
@@ -219,13 +219,13 @@ test "a low door that the courier has been given is kept, and so is the hour to 
   expect day.tell(:deposited(about("P1"))) == "ready P1 A 1 10T08:00Z"
 }
 
-test "if that door won't open, the next one is low too" {
+test "if a low door won't open after a low-door request, the next one is low too" {
   var day = at_the_door("S_ M L_")
   day.play([asks_low("P1"), :door_broken(door("A", 1)), :not_deposited(about("P1"))])
   expect day.tell(arrives("V", "A")) == "door_assigned V P1 A 3"
 }
 
-test "it's too late while a high door is kept for the parcel, which may be behind it" {
+test "a low-door request is too late while a high door is kept for the parcel" {
   var day = at_the_door("S S_")
   _ = day.tell(each(Event.time_passed, returns("V"), :door_broken(door("A", 1))))
   before = copy day.depot
@@ -233,7 +233,7 @@ test "it's too late while a high door is kept for the parcel, which may be behin
   expect day.depot == before
 }
 
-test "it can be asked for again once the courier gives that door up" {
+test "a low door can be asked for again once the courier gives up the high one" {
   var day = at_the_door("S S_")
   expect day.tell(asks_low("P1")) fails Refusal.too_late
   expect day.tell(:not_deposited(about("P1"))) == "delayed P1 A not_deposited"
@@ -241,7 +241,7 @@ test "it can be asked for again once the courier gives that door up" {
   expect day.tell(arrives("V", "A")) == "door_assigned V P1 A 2"
 }
 
-test "it's too late once the deposit is confirmed, whatever the door, until the parcel has gone" {
+test "a low-door request is too late from the deposit until the parcel has gone, at any door" {
   (doors, kind) = each(("S S_", "S"), ("S_", "S"), ("S_", "S_"))
   var day = Story([locker("A", doors)])
   expect day.tell(asks_low("P1")) fails Refusal.unknown_parcel

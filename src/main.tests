@@ -30,7 +30,7 @@ test "the example day is accepted, and a shorter time to answer makes its yes to
   })
 }
 
-test "replay's other options count too" with scenarios {
+test "replay follows --stay and --nearby" with scenarios {
   (option, news) = each(("--stay 72h", `"type":"expired"`), ("--nearby 100", `"type":"offer"`))
   scenarios.run(main, autostart: false, files: [("day", example)], () => {
     expect run_command("replay day").stdout.contains(news)

@@ -59,7 +59,7 @@ test "offered room is neither offered again nor given to a later parcel" {
   expect day.tell(departs("V", "B")) == "loading_list V 0 [B []]; delayed P4 B locker_full"
 }
 
-test "if the chosen locker has room after all, offers are withdrawn, and so is the room kept" {
+test "if a parcel's own locker has room after all, its offer and the room kept are given up" {
   var day = asked()
   _ = day.tell(locker("C", "S", 1200))
   expect day.tell(parcel("P3", "B")) == "offer P3 B locker_full C 900 08T08:00Z"
@@ -110,7 +110,7 @@ test "the offer is of the nearest locker with a suitable door, within reach" {
   expect day.tell(parcel("P3", "A", "S_")) == ""
 }
 
-test "nobody is asked if their locker is expected to have room by then" {
+test "nobody is asked if their locker is expected to have room within the look-ahead" {
   var day = asked()
   _ = day.tell(answers("P2", "B", true))
   _ = day.tell(locker("C", "S", 100))
@@ -150,7 +150,7 @@ test "those who are waiting for a locker are asked once its last door has broken
   expect day.tell(departs("V1", "B")) == "loading_list V1 20 [B [P1]]"
 }
 
-test "a break that leaves a line unserved asks each parcel once, and the hours without a van run on" {
+test "a break that leaves a line unserved asks each once, and the hours without a van run on" {
   var day = Story([locker("A", "S"), locker("B", "S S S", 334), locker("C", "S", 667)])
   day.play([parcel("P1", "B"), parcel("P2", "B"), parcel("P3", "A")])
   expect day.tell(parcel("P4", "A")) == "offer P4 A locker_full B 334 08T08:00Z"
@@ -180,13 +180,13 @@ test "an offer that a break leaves unserved is withdrawn, and the next one has a
   expect day.tell(departs("V1", "A B C")) == "loading_list V1 40 [A [P1] B [] C [P2]]"
 }
 
-test "there's no next one if the parcel's own locker has room by then" {
+test "no offer follows one that a break withdraws if the parcel's own locker has room by then" {
   var day = asked()
   day.play([locker("C", "S", 600), :picked_up(about("P1"))])
   expect day.tell(:door_broken(door("B", 1))) == "offer_closed P2 B withdrawn"
 }
 
-test "only those with no suitable door left are asked, and not again after a no" {
+test "a break only asks those whom it leaves unserved, and not again after a no" {
   var day = Story([
     locker("A", "S_ M"),
     locker("B", "M", 334),
@@ -200,7 +200,7 @@ test "only those with no suitable door left are asked, and not again after a no"
   expect day.tell(:door_broken(door("A", 1))) == ""
 }
 
-test "an occupied door counts as working, and a parcel on a van isn't asked about" {
+test "when a door breaks, an occupied one counts as working, and nobody on a van is asked" {
   var day = Story([locker("A", "S S S"), locker("B", "S S S", 334)])
   day.deliver("P1", "A")
   day.play([parcel("P2", "A"), departs("V2", "A"), parcel("P3", "A")])
@@ -209,7 +209,7 @@ test "an occupied door counts as working, and a parcel on a van isn't asked abou
     == "delayed P1 A own_door_broken; offer P3 A doors_broken B 334 08T08:00Z"
 }
 
-test "nor is one that the door never suited, or one whose offer of another locker is open" {
+test "a break doesn't ask someone whom that door never suited, or who has an open offer" {
   var day = Story([locker("A", "S"), parcel("BIG", "A", "L"), parcel("P1", "A")])
   _ = day.tell(locker("B", "L L L", 300))
   expect day.tell(parcel("P2", "A")) == "offer P2 A locker_full B 300 08T08:00Z"

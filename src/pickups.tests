@@ -23,7 +23,7 @@ test "with no history, people are expected by day and hardly at night" {
   expect percent(pickups, at("2027-01-08T08:00:00+01:00"), each(0s, -1h)) == "0"
 }
 
-test "the day lasts from 7:00 to 22:00" {
+test "pickups are expected at the daytime rate from 7:00 to 22:00" {
   pickups = Pickups.new(Moment.epoch())
   midnight = at("2027-01-08T00:00:00+01:00")
   expect [6h, 7h, 21h, 22h].map(hour => percent(pickups, midnight + hour, 1h))
@@ -38,7 +38,7 @@ test "a locker's own habits replace the guess, for those hours only" {
   expect percent(pickups, evening + 1h, 1h) == "6"
 }
 
-test "old habits fade" {
+test "a locker's old pickup habits fade" {
   evening = at("2027-04-01T17:00:00+02:00")
   var pickups = Pickups.new(evening)
   live_through(edit pickups, evening, days: 100, taken: 10)
@@ -46,7 +46,7 @@ test "old habits fade" {
   expect percent(pickups, evening, 1h) == "3"  // The average of all 200 days would give 22.
 }
 
-test "hours follow Polish clocks when summer time begins" {
+test "the hours of pickups follow Polish clocks when summer time begins" {
   expect split_by_hour(at("2027-03-28T01:45:00+01:00"), at("2027-03-28T04:10:00+02:00"))
     == [(1, 15m), (3, 1h), (4, 10m)]
 }

@@ -12,7 +12,7 @@ test "a stay lasts as long as the operator said when it began" {
   expect day.wait(1m) == "expired P1 A"
 }
 
-test "so does one that starts again at a repair" {
+test "a stay that starts again at a repair lasts as long as the operator says then" {
   var day = Story([locker("A", "S")])
   day.deliver("P1", "A")
   _ = day.tell(:door_broken(door("A", 1)))
@@ -37,7 +37,7 @@ test "the operator says how far ahead to look for room in a parcel's own locker"
   expect day.tell(parcel("P1", "A")) == told
 }
 
-test "and in one that might be offered" {
+test "the operator says how far ahead to look for room in a locker that might be offered" {
   var day = Story([locker("A", "S"), locker("B", "L", 300)])
   day.deliver("OLD", "B")
   (look_ahead, told) = each((48h - 1m, ""), (48h, "offer P1 A no_suitable_door B 300 08T08:00Z"))

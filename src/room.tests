@@ -5,7 +5,10 @@ fn verdicts(needs: [Need], doors: [DoorKind]) -> List<Bool> {
   needs.map(need => room.admit(need))
 }
 
-test "counting agrees with trying every arrangement" (needs: FewNeeds, doors: FewDoors) {
+test "counting the room for parcels agrees with trying every arrangement" (
+  needs: FewNeeds,
+  doors: FewDoors,
+) {
   expect verdicts(needs, doors) == matching.first_come_first_served(needs, doors)
 }
 

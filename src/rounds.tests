@@ -43,7 +43,7 @@ test "the round asks those who were silent, but nobody with an open offer" {
   expect day.tell(answers("P4", "B", true)) fails Refusal.no_open_offer
 }
 
-test "it goes by arrival across all lockers, leaves out a no, and comes before an event" {
+test "a round goes by arrival across all lockers, leaves out a no, and comes before an event" {
   var day = two_lockers("11T12:00Z", "S S")
   day.play([locker("C", "S", 667), locker("D", "S", 1001)])
   for (name, to) in [("P1", "A"), ("P2", "C"), ("P3", "D")] { day.expect_no_offers(name, to) }
@@ -184,7 +184,7 @@ test "a worker that missed any rounds holds one as it starts, and a restart does
   expect day.restart(deadline).is_empty() and day.wait(1m) == ""
 }
 
-test "it doesn't if it missed none, or if it's quiet or a day off, and the next is on time" {
+test "a start holds no round if none was missed, or in time off, and the next is on time" {
   policy = Policy { ..nights(), days_off: days_off("tue") }
   (back, next) = each(("11T05:59Z", "11T"), ("11T21:00Z", "13T"), ("12T12:00Z", "13T"))
   var day = waiting_overnight(policy)
@@ -220,14 +220,14 @@ test "a restart that ends the quiet early holds no round" {
   expect day.restart("11T07:00Z", each(nights(), Policy {})).is_empty() and day.wait(12h) == ""
 }
 
-test "later hours don't repeat that day's round, and there's none without quiet hours" {
+test "a restart doesn't repeat the day's round for later quiet hours, or hold one without any" {
   var day = waiting_overnight()
   expect day.wait_until("11T07:00Z").size == 2
   expect day.restart("11T09:00Z", Policy { quiet: quiet("22-9") }).is_empty()
   expect day.restart("13T09:00Z", Policy {}).is_empty()
 }
 
-test "other values leave running deadlines alone" {
+test "a restart with other quiet hours or days off leaves running deadlines alone" {
   var day = two_lockers("11T20:30Z", "S")
   day.deliver("OLD", "A")
   expect day.tell(parcel("P1", "A")) == "offer P1 A locker_full B 334 12T06:30Z"

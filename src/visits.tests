@@ -27,7 +27,7 @@ test "a parcel gets the door that was emptied for it, though another stay has ju
   expect day.wait(2h) == "" and day.tell(returns("V")) == ""
 }
 
-test "it waits for that other door if its courier has asked again, and been told to empty it" {
+test "a parcel waits for a newly expired one's door once its courier is told to empty that too" {
   var day = between_two_stays()
   _ = day.wait(2m)
   expect day.tell(arrives("V", "A")) == "take_out V Y A 1; take_out V X A 2; door_pending V P A 1"
@@ -35,7 +35,7 @@ test "it waits for that other door if its courier has asked again, and been told
   expect day.tell(takes_out("V", "Y")) == "door_assigned V P A 1"
 }
 
-test "it doesn't wait for an expired parcel whose door was repaired after the courier asked" {
+test "a parcel doesn't wait for an expired one whose door was repaired after the courier asked" {
   var day = Story([locker("A", "S M L")])
   day.deliver("X Y Z", "A")
   _ = day.wait(48h)
@@ -51,7 +51,7 @@ test "it doesn't wait for an expired parcel whose door was repaired after the co
   expect day.tell(arrives("V", "A")) == "take_out V X A 1"
 }
 
-test "nor for a new parcel that has the id of one that the courier was told to take out" {
+test "a parcel doesn't wait for a new one that reuses the id of one that was to be taken out" {
   var day = Story([locker("A", "S M")])
   day.deliver("X Y", "A")
   _ = day.wait(48h)

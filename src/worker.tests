@@ -282,7 +282,7 @@ test "whatever fails, from the worker's start on, the log gets every confirmed n
   })
 }
 
-test "nor is one lost, whichever sync is the first to fail" {
+test "the log gets every confirmed notice, whichever sync is the first to fail" {
   with_machine(() => {
     _ = start_logging()
     _ = send([locker("A", "S"), parcel("P1", "A")])
@@ -337,7 +337,7 @@ test "a log that can't be opened, or isn't on a disk, stops the worker, which ke
   })
 }
 
-test "so does a log that can't be synced" {
+test "a log that can't be synced stops the worker, which keeps the notices" {
   with_machine(() => {
     first = start_logging()
     scenarios.set_disk_fault(:error_after(1))  // That one saves the event.
@@ -383,7 +383,7 @@ test "the worker holds the round unprompted, and doesn't repeat it after a stop 
   })
 }
 
-test "after missing rounds it holds one as it starts, in time to be answered" {
+test "after missing rounds the worker holds one as it starts, in time to be answered" {
   with_machine(() => {
     first = start_in_quiet_hours()
     make_offer()
