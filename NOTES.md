@@ -54,15 +54,17 @@ None.
 - If a door is repaired while it's kept for a parcel, the courier's hour to confirm starts afresh. A
   van's reminder within that hour takes the place of the report at its end.
 - A stay doesn't expire behind a broken door, and starts afresh at the repair. One that had already
-  expired stays expired, and no courier is sent for its parcel until the repair.
+  expired stays expired. No courier is sent a `take_out` for it until the repair, but a `taken_out` is
+  accepted, expired or not, once its deposit was confirmed. The door stays broken.
 - An expired parcel can still be picked up until it's taken out.
 - A parcel is forgotten once it's picked up, taken out or recalled, and its id may then be used again.
 
 ### Offers
 - A recipient is first asked as their parcel reaches the depot, if no room is expected for it. While
-  it's quiet, nothing leads to an offer, and no room is kept for one.
+  it's quiet, nothing leads to an offer, and no room is kept for one. Answers are still taken then, and
+  other notices go out at once.
 - Someone who didn't answer is asked again, each time that a van leaves their parcel behind for lack
-  of room, or brings it back with none expected, and at each morning round.
+  of room, or brings it back with none expected, and at each round. Nobody has two offers open.
 - Someone who has said no isn't asked again about that parcel, unless they then newly ask for a low door
   and that's accepted. If an older build took both the no and the request, the no stands.
 - An offer is of the nearest locker, in a straight line from the parcel's present one, that's expected
@@ -77,20 +79,29 @@ None.
   no `delayed`, and its 30 hours for `no_van` run on. Reporting a broken door again does nothing.
 
 ### Asking for a low door later
-- An offer that the request withdraws (rule 9) is withdrawn even in quiet hours, and gives up the place in
-  that line. The recipient is then asked as if they'd had no offer. If a low door that fits is merely
-  taken, the offer stays open.
+- The parcel is then treated like one that arrived with `low_door`. At the depot, its recipient gets an
+  offer if no room is now expected. On a van, it stays there, and gets a low door or a `delayed` when the
+  courier asks.
+- An offer that the request leaves with no working door (rule 9) is withdrawn first, even in quiet hours,
+  and gives up the place in that line. The recipient is then asked as if they'd had no offer. If a low
+  door that fits is merely taken, the offer stays open.
 - Once a deposit is confirmed, `low_door_asked` is `too_late` even if the door is low, or was asked for.
 - A `door_pending` doesn't make it too late. If the door that's emptied is high, the parcel doesn't get it.
 
 ### Time and rounds
 - Deadlines run through an outage, so an offer or a stay can end before its recipient is told of it.
+  A restart with other options leaves running deadlines alone.
+- `--quiet` takes two different whole hours from 0 to 23, written as `7` or `07`, and lasts from the first
+  until the second. `--days-off` takes dates and weekdays from `mon` to `sun`, but not all seven. Each works
+  without the other, and follows the Polish clock, summer time included.
 - An answer time that runs out just as the quiet begins ends then, but a stay that would end then lasts
   until the quiet is over. If the 30 hours for `no_van` run out just as a day off begins, it comes then.
 - Quiet goes by the hour that the clock shows. So on the night when it skips from 2:00 to 3:00, `22-2`
-  ends at 3:00, and `2-3` has no quiet and no round. An hour may be written as `7` or `07`.
+  ends at 3:00, and `2-3` has no quiet and no round.
 - A round comes after the deadlines at its moment, and before any event at it. It gives no `delayed`,
   and the 30 hours for `no_van` run on.
+- A worker that missed any rounds holds one as it starts, unless it's quiet or a day off then, or it's
+  started without `--quiet`.
 - A round counts as missed if it fell between the last thing that the worker saved and its start. If the
   values have changed, either the old or the new ones can make it so, but the new ones don't on a day
   that has had a round. A quiet that ends while the worker is running always has its round.
@@ -99,11 +110,20 @@ None.
 - Notices give times in UTC. A replay's times can't go backward, or be before 1970.
 
 ### Input and output
-- An event with an unknown field is refused. A wait or a stop is at most 30 days ahead, and the worker
-  hangs up on a line of over 1 MiB, counting its newline.
+- An option that's given twice, or has a bad value, exits with 2 before anything is done.
+- An event's `id` is recognized until at least 100,000 other events with ids have come in.
+- An event is refused if it has an unknown field, or lists a door or a stop's locker twice. A wait or a stop
+  is at most 30 days ahead, and the worker hangs up on a line of over 1 MiB, counting its newline.
+- Once the connected senders number about half of the worker's hard limit on open files, a new one waits
+  for another to hang up.
+- If the worker can't save an event, it hangs up on that sender and carries on, until it has a deadline
+  or a written notice to save and can't.
+- If it can't print, or can't open, write or sync its log, it exits with 2, and writes the rest when it's
+  started again. The first notice then starts on a new line.
 - Senders are served even if nobody reads the worker's output. Notices then wait, and messages on
-  standard error may be dropped.
-- The log has to be a regular file, so /dev/null or a pipe is refused. If it's a link, create the file
-  that it leads to beforehand, since a new name isn't synced through a link.
-- The log is opened and locked for each batch, so it can be rotated by renaming it. Notices wait while
-  another program holds a lock on it. A locked log counts as opened, so a start still holds its round.
+  standard error may be dropped. If it's stopped then, it cuts its line short and exits with 101.
+- The log is added to, and created if it's missing. It has to be a regular file, so /dev/null or a pipe is
+  refused. If it's a link, create the file that it leads to beforehand, since a new name isn't synced
+  through a link.
+- The log is opened and locked for each batch, so it can be rotated by renaming it. One that another
+  program has locked counts as opened (rule 11).

@@ -18,6 +18,20 @@ test "replay prints a day's notices" with scenarios {
   })
 }
 
+const readme: [u8] = embed "../README.md"
+
+test "the example in README.md prints what it shows" with scenarios {
+  text = readme.utf8_lossy()
+  shown = text.lines().map(line => line.trim())
+  given = shown.filter(line => line.starts_with(`{"at":`))
+  printed = shown.filter(line => line.contains(`"number":`))
+  expect printed.size == 3
+  scenarios.run(main, autostart: false, () => {
+    expect run_command("replay -", input: given.join("\n"))
+      == CommandResult { stdout: printed.join("\n") + "\n" }
+  })
+}
+
 const example: [u8] = embed "../examples/day.jsonl"
 
 test "the example day is accepted, and a shorter time to answer makes its yes too late"
