@@ -24,7 +24,7 @@ pub type Command =
   | mark_written(up_to: Int)
   | start(Policy, Moment)
 
-// This is saved under the name that it had before there was a log.
+// The saved name is older than the log, and now means written to either output.
 pub Command is Bytes { mark_written as "mark_printed" }
 
 // At least this many of the latest messages with ids are recognized if they come again.
@@ -51,7 +51,7 @@ pub type Desk {
   receipts: Receipts = Receipts {},
 }
 
-// This is saved under the name that it had before there was a log.
+// The saved name is older than the log, and stays so that existing folders open.
 pub Desk is Bytes { unwritten as "unprinted" }
 
 pub fn Desk.new() -> Desk { Desk { depot: Depot.new() } }
